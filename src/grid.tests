@@ -1,0 +1,21 @@
+fn grid(width: Length, height: Length) -> Grid { Grid.of(width, height) else panic("too large") }
+
+test "neighbors share an edge, and rows don't wrap around" {
+  field = grid(3, 3)
+  expect field.neighbors(4) == [1, 3, 5, 7]
+  expect field.neighbors(0) == [1, 3]
+  expect field.neighbors(2) == [1, 5]
+  expect field.neighbors(3) == [0, 4, 6]
+  expect field.neighbors(8) == [5, 7]
+}
+
+test "fields that are one cell across" {
+  expect grid(1, 1).neighbors(0).is_empty()
+  expect grid(1, 3).neighbors(1) == [0, 2]
+  expect grid(3, 1).neighbors(1) == [0, 2]
+}
+
+test "a field whose cells can't be counted is refused" {
+  expect Grid.of(1 << 40, 1 << 40) is none
+  expect Grid.of(1 << 30, 1 << 30) is none
+}

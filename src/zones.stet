@@ -1,0 +1,123 @@
+// A division of a field into zones. Only this module can make or change one.
+import ./grid { Grid }
+
+// Zones are indexed from 0 here, and shown to the user from 1.
+pub type Zoning {
+  pub readonly grid: Grid,
+  pub readonly zone_of: List<Int>,          // Each cell's zone.
+  pub readonly cells_of: List<List<Size>>,  // Each zone's cells.
+}
+  // Every cell belongs to exactly one zone, and that zone lists it once.
+  claim @zone_of.size == @grid.area
+  claim every zone in @zone_of { 0 <= zone < @cells_of.size }
+  claim every zone, cells in @cells_of { lists_zone(cells, @zone_of, zone) }
+
+  // The zones' areas add up to the field's.
+  claim @cells_of.sum(cells => cells.size) == @grid.area
+
+  // Every zone is in one piece.
+  claim every cells in @cells_of { is_connected(@grid, cells) }
+
+// `cells` has each cell of the zone once, and nothing else.
+pub spec fn lists_zone(cells: [Size], zone_of: [Int], zone: Int) -> Bool {
+  every cell: Size {
+    cells.count_of(cell) == Int(cell < zone_of.size and zone_of[cell] == zone)
+  }
+}
+
+// Cells are connected if, however they're split into two parts, the parts share an edge.
+pub spec fn is_connected(grid: Grid, cells: [Size]) -> Bool {
+  every part: Set<Size> {
+    if splits(part, cells) { touches_rest(grid, part, cells) }
+  }
+}
+
+pub spec fn splits(part: Set<Size>, cells: [Size]) -> Bool {
+  (any cell in cells { part.has(cell) }) and (any cell in cells { not part.has(cell) })
+}
+
+pub spec fn touches_rest(grid: Grid, part: Set<Size>, cells: [Size]) -> Bool {
+  any a in cells {
+    any b in cells { part.has(a) and not part.has(b) and grid.share_edge(a, b) }
+  }
+}
+
+const unassigned = -1
+
+// Makes a zone of each patch of cells that have the same class and are joined by edges. The zones
+// are in the reading order of their first cells.
+pub fn Zoning.of_classes(grid: Grid, class_of: [Size]) -> Zoning {
+  require class_of.size == grid.area
+  claim result.grid == grid
+
+  var zone_of = List.filled(grid.area, unassigned), cells_of = List<List<Size>>()
+  for start in 0..grid.area {
+    invariant zone_of.size == grid.area
+    invariant every zone in zone_of { unassigned <= zone < cells_of.size }
+    invariant every cell in 0..start { zone_of[cell] != unassigned }
+    invariant every zone, cells in cells_of { lists_zone(cells, zone_of, zone) }
+    invariant every cells in cells_of { is_connected(grid, cells) }
+    invariant cells_of.sum(cells => cells.size) + zone_of.count_of(unassigned) == grid.area
+
+    if zone_of[start] == unassigned {
+      cells_of.push(fill_patch(grid, class_of, edit zone_of, start, cells_of.size))
+    }
+  }
+
+  Zoning { grid, zone_of, cells_of }
+}
+
+// Spreads a new zone from `start` over the unassigned cells of its class, and returns its cells.
+fn fill_patch(
+  grid: Grid,
+  class_of: [Size],
+  edit zone_of: List<Int>,
+  start: Size,
+  zone: Size,
+) -> List<Size> {
+  proved require class_of.size == grid.area and zone_of.size == grid.area
+  proved require start < grid.area and zone_of[start] == unassigned and not zone_of.has(zone)
+  claim is_filled_from(zone_of, old zone_of, result, zone)
+  claim zone_of[start] == zone
+  claim is_connected(grid, result)
+
+  var cells: List<Size> = [start], visited = 0
+  zone_of[start] = zone
+  while visited < cells.size {
+    invariant is_filled_from(zone_of, old zone_of, cells, zone)
+    invariant zone_of[start] == zone and is_connected(grid, cells)
+
+    cell = cells[visited]
+    for neighbor in grid.neighbors(cell) {
+      invariant is_filled_from(zone_of, old zone_of, cells, zone)
+      invariant zone_of[start] == zone and is_connected(grid, cells) and cells.has(cell)
+
+      if zone_of[neighbor] == unassigned and class_of[neighbor] == class_of[start] {
+        proof joined_is_connected(grid, cells, [neighbor], cell, neighbor)
+        zone_of[neighbor] = zone
+        cells.push(neighbor)
+      }
+    }
+
+    visited += 1
+  }
+
+  cells
+}
+
+// `after` is `before` with `cells`, which were all unassigned, given to a new zone.
+spec fn is_filled_from(after: [Int], before: [Int], cells: [Size], zone: Int) -> Bool {
+  after.size == before.size
+    and lists_zone(cells, after, zone)
+    and after.count_of(unassigned) + cells.size == before.count_of(unassigned)
+    and every cell, was in before {
+      after[cell] == was or (was == unassigned and after[cell] == zone)
+    }
+}
+
+// Two connected groups of cells that share an edge are connected as a whole.
+proof fn joined_is_connected(grid: Grid, first: [Size], second: [Size], a: Size, b: Size) {
+  require is_connected(grid, first), is_connected(grid, second)
+  require first.has(a), second.has(b), grid.share_edge(a, b)
+  claim is_connected(grid, first + second)
+}

@@ -1,0 +1,22 @@
+// Builds the zones of a picture in which each letter is a class.
+fn zoning_of(rows: [Str]) -> Zoning {
+  grid = Grid.of(rows[0].size, rows.size) else panic("too large")
+  var class_of = List<Size>()
+  for row in rows {
+    for letter in row.bytes { class_of.push(letter) }
+  }
+
+  Zoning.of_classes(grid, class_of)
+}
+
+test "separate patches of one class are separate zones, in reading order" {
+  expect zoning_of(["aba", "aba", "ccc"]).zone_of == [0, 1, 2, 0, 1, 2, 3, 3, 3]
+}
+
+test "a corner doesn't join two cells, and nor does the end of a row" {
+  expect zoning_of(["ab", "ba"]).zone_of == [0, 1, 2, 3]
+}
+
+test "a patch is followed around bends" {
+  expect zoning_of(["aba", "aba", "aaa"]).zone_of == [0, 1, 0, 0, 1, 0, 0, 0, 0]
+}

@@ -25,7 +25,7 @@ pub spec fn Grid.share_edge(self, a: Int, b: Int) -> Bool {
 pub fn Grid.neighbors(self, cell: Size) -> List<Size> {
   require cell < @area
   claim every other: Size { result.has(other) == @share_edge(cell, other) }
-  claim every i in 1..result.size { result[i - 1] < result[i] }  // None is listed twice.
+  claim every other: Size { result.count_of(other) <= 1 }
 
   var cells = List<Size>()
   if cell >= @width { cells.push(cell - @width) }

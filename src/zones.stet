@@ -115,6 +115,116 @@ spec fn is_filled_from(after: [Int], before: [Int], cells: [Size], zone: Int) ->
     }
 }
 
+// A zone that has been merged away has an area of 0.
+pub fn Zoning.area(self, zone: Size) -> Size {
+  require zone < @cells_of.size
+
+  @cells_of[zone].size
+}
+
+// The number of cell edges that two zones share.
+pub spec fn Zoning.border_length(self, zone: Size, other: Size) -> Int {
+  if zone == other or zone >= @cells_of.size or other >= @cells_of.size { return 0 }
+  @cells_of[zone].sum(a => @cells_of[other].count(b => @grid.share_edge(a, b)))
+}
+
+// Returns each neighbor of a zone, with the length of the border between them.
+pub fn Zoning.borders(self, zone: Size) -> Map<Size, Int> {
+  require zone < @cells_of.size
+  claim every other: Size { (result.get(other) else 0) == @border_length(zone, other) }
+  claim every _, length in result { length > 0 }
+
+  var lengths = Map<Size, Int>()
+  for at, cell in @cells_of[zone] {
+    invariant every _, length in lengths { length > 0 }
+    invariant not lengths.has(zone)
+    invariant every other: Size {
+      other == zone
+        or (lengths.get(other) else 0) == @cells_of[zone][..at].sum(a => @edges_to(a, other))
+    }
+
+    neighbors = @grid.neighbors(cell)
+    spec before = lengths
+    for seen, neighbor in neighbors {
+      invariant every _, length in lengths { length > 0 }
+      invariant not lengths.has(zone)
+      invariant every other: Size {
+        other == zone
+          or (lengths.get(other) else 0)
+            == (before.get(other) else 0) + neighbors[..seen].count(b => @zone_of[b] == other)
+      }
+
+      if @zone_of[neighbor] != zone { lengths.get_or_insert(@zone_of[neighbor], 0) += 1 }
+    }
+
+    prove every other: Size {
+      neighbors.count(b => @zone_of[b] == other) == @edges_to(cell, other)
+    } by {
+      neighbors_count_edges(self, cell, neighbors, other)
+    }
+  }
+
+  lengths
+}
+
+// Gives all of a zone's cells to a neighbor.
+pub fn Zoning.merge(edit self, zone: Size, into: Size) {
+  proved require @border_length(zone, into) > 0
+  claim @grid == old @grid and @cells_of.size == old @cells_of.size
+  claim @cells_of[zone].is_empty()
+  claim @cells_of[into] == old @cells_of[into] + old @cells_of[zone]
+  claim every other in 0..@cells_of.size {
+    other == zone or other == into or @cells_of[other] == old @cells_of[other]
+  }
+
+  proof neighbors_join(self, zone, into)
+  cells = replace(edit @cells_of[zone], [])
+  for at, cell in cells {
+    invariant @zone_of.size == old @zone_of.size
+    invariant every each in 0..@zone_of.size {
+      @zone_of[each] == if cells[..at].has(each) { into } else { (old @zone_of)[each] }
+    }
+
+    @zone_of[cell] = into
+  }
+
+  @cells_of[into].append(cells)
+}
+
+// The number of edges that a cell shares with a zone.
+spec fn Zoning.edges_to(self, cell: Size, zone: Size) -> Int {
+  if zone < @cells_of.size { @cells_of[zone].count(b => @grid.share_edge(cell, b)) } else { 0 }
+}
+
+// Looking at a cell's neighbors finds all of the edges that it shares with a zone.
+proof fn neighbors_count_edges(zoning: Zoning, cell: Size, neighbors: [Size], zone: Size) {
+  require every other: Size {
+    neighbors.count_of(other) == Int(zoning.grid.share_edge(cell, other))
+  }
+
+  require every other in neighbors { other < zoning.zone_of.size }
+  claim neighbors.count(b => zoning.zone_of[b] == zone) == zoning.edges_to(cell, zone)
+
+  if zone < zoning.cells_of.size {
+    prove is_permutation(
+      neighbors.filter(b => zoning.zone_of[b] == zone),
+      zoning.cells_of[zone].filter(b => zoning.grid.share_edge(cell, b)),
+    )
+  }
+}
+
+proof fn neighbors_join(zoning: Zoning, zone: Size, into: Size) {
+  require zoning.border_length(zone, into) > 0
+  claim is_connected(zoning.grid, zoning.cells_of[into] + zoning.cells_of[zone])
+
+  (first, second) = (zoning.cells_of[into], zoning.cells_of[zone])
+  if second.first_where(b => zoning.edges_to(b, into) > 0) is some(b) {
+    if first.first_where(a => zoning.grid.share_edge(b, a)) is some(a) {
+      joined_is_connected(zoning.grid, first, second, a, b)
+    }
+  }
+}
+
 // Two connected groups of cells that share an edge are connected as a whole.
 proof fn joined_is_connected(grid: Grid, first: [Size], second: [Size], a: Size, b: Size) {
   require is_connected(grid, first), is_connected(grid, second)

@@ -1,13 +1,4 @@
-// Builds the zones of a picture in which each letter is a class.
-fn zoning_of(rows: [Str]) -> Zoning {
-  grid = Grid.of(rows[0].size, rows.size) else panic("too large")
-  var class_of = List<Size>()
-  for row in rows {
-    for letter in row.bytes { class_of.push(letter) }
-  }
-
-  Zoning.of_classes(grid, class_of)
-}
+import ./pictures { zoning_of }
 
 test "separate patches of one class are separate zones, in reading order" {
   expect zoning_of(["aba", "aba", "ccc"]).zone_of == [0, 1, 2, 0, 1, 2, 3, 3, 3]

@@ -1,0 +1,114 @@
+// Merges undersized zones into their neighbors.
+import ./zones { Zoning }
+
+pub data Border { neighbor: Size, length: Int }
+
+// What one merge did, and what it had to choose from. The areas are from just before it.
+pub data Merge { zone: Size, area: Size, chosen: Border, chosen_area: Size, borders: List<Border> }
+
+// No zone shares a longer border with `zone`, and none with a lower number shares one as long.
+pub spec fn is_rightful_neighbor(zoning: Zoning, zone: Size, into: Size) -> Bool {
+  longest = zoning.border_length(zone, into)
+  longest > 0 and every other: Size {
+    length = zoning.border_length(zone, other)
+    length < longest or (length == longest and into <= other)
+  }
+}
+
+pub spec fn keeps_large_zones(after: Zoning, before: Zoning, min_area: Size) -> Bool {
+  after.cells_of.size == before.cells_of.size and every zone, cells in before.cells_of {
+    cells.size < min_area or cells.is_prefix_of(after.cells_of[zone])
+  }
+}
+
+// Returns none for a zone that has no neighbor.
+fn plan_merge(zoning: Zoning, zone: Size) -> Merge? {
+  require zone < zoning.cells_of.size
+  claim match result {
+    some(merge) => merge.zone == zone and is_rightful_neighbor(zoning, zone, merge.chosen.neighbor)
+    none => every other: Size { zoning.border_length(zone, other) == 0 }
+  }
+
+  borders = zoning.borders(zone).map((neighbor, length) => Border { neighbor, length })
+  chosen = try borders.min_by(border => (-border.length, border.neighbor))
+  Merge {
+    zone,
+    area: zoning.area(zone),
+    chosen,
+    chosen_area: zoning.area(chosen.neighbor),
+    borders,
+  }
+}
+
+// A zone that's waiting to be merged, with the area that it had when it joined the queue.
+data Waiting { area: Size, zone: Size }
+
+fn goes_first(a: Waiting, b: Waiting) -> Bool { (a.area, a.zone) < (b.area, b.zone) }
+
+// Merges until no zone is undersized, and returns the merges in order.
+//
+// The smallest zone goes first. So a cell that moves ends up in a zone at least twice as large,
+// and no cell moves more than log2(area) times.
+pub fn merge_undersized(edit zoning: Zoning, min_area: Size) -> List<Merge> {
+  claim zoning.grid == old zoning.grid
+  claim terminates
+
+  // Every zone that's left reaches the minimum area, or else is the whole of a smaller field.
+  claim every cells in zoning.cells_of {
+    cells.is_empty() or cells.size >= min(min_area, zoning.grid.area)
+  }
+
+  // Only an undersized zone is merged away, and only into the neighbor that the rule names.
+  claim before Zoning.merge(state, zone, into) {
+    state.area(zone) < min_area and is_rightful_neighbor(state, zone, into)
+  }
+
+  // A zone that was large enough to begin with never loses a cell.
+  claim keeps_large_zones(zoning, old zoning, min_area)
+
+  var queue = Heap<Waiting>(), log = List<Merge>()
+  for zone, cells in zoning.cells_of {
+    invariant every waiting in queue.items() {
+      waiting.zone < zoning.cells_of.size and waiting.area < min_area
+    }
+
+    invariant every each in 0..zone { is_settled_or_waiting(zoning, each, min_area, queue.items()) }
+
+    if cells.size < min_area { queue.push(Waiting { area: cells.size, zone }, goes_first) }
+  }
+
+  while queue.pop(goes_first) is some(next) {
+    decreases (zoning.cells_of.count(cells => not cells.is_empty()), queue.size)
+    invariant zoning.grid == old zoning.grid and keeps_large_zones(zoning, old zoning, min_area)
+    invariant every waiting in queue.items() {
+      waiting.zone < zoning.cells_of.size and waiting.area < min_area
+    }
+
+    invariant every each in 0..zoning.cells_of.size {
+      is_settled_or_waiting(zoning, each, min_area, queue.items())
+    }
+
+    // A zone that has grown since was queued again, if it was still undersized.
+    if zoning.area(next.zone) != next.area { continue }
+    proof zones.alone_is_whole_field(zoning, next.zone)
+    merge = plan_merge(zoning, next.zone) else continue
+    into = merge.chosen.neighbor
+    zoning.merge(next.zone, into)
+    log.push(merge)
+    area = zoning.area(into)
+    if area < min_area { queue.push(Waiting { area, zone: into }, goes_first) }
+  }
+
+  log
+}
+
+spec fn is_settled_or_waiting(
+  zoning: Zoning,
+  zone: Size,
+  min_area: Size,
+  queue: [Waiting],
+) -> Bool {
+  if zone >= zoning.cells_of.size { return true }
+  area = zoning.cells_of[zone].size
+  area == 0 or area >= min_area or area == zoning.grid.area or queue.has(Waiting { area, zone })
+}

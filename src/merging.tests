@@ -1,3 +1,6 @@
+import random
+import ./grid { Grid }
+import ./model { ModelMerge, model_zones }
 import ./pictures { zoning_of }
 
 // Returns each merge as the zone that went and the zone that took it.
@@ -31,4 +34,45 @@ test "a field that's smaller than the minimum ends as one zone" {
   expect merge_undersized(edit zoning, 5).size == 3
   expect zoning.zone_of == [1, 1, 1, 1]
   expect merges_of(["a"], 5).is_empty()
+}
+
+fn expect_same_as_model(width: Size, class_of: [Size], min_area: Size) {
+  grid = Grid.of(width, class_of.size / width) else panic("too large")
+  var zoning = Zoning.of_classes(grid, class_of)
+  log = merge_undersized(edit zoning, min_area).map(merge => ModelMerge {
+    zone: merge.zone,
+    area: merge.area,
+    into: merge.chosen.neighbor,
+    into_area: merge.chosen_area,
+    borders: merge.borders.map(border => (Int(border.neighbor), border.length)).sorted(),
+  })
+
+  model = model_zones(width, class_of, min_area)
+  expect log == model.log
+  expect zoning.zone_of == model.zone_of
+}
+
+test "every 3 by 3 field of two classes matches the model" {
+  for pattern in 0..512 {
+    class_of = List.filled_by(9, cell => Size((pattern >> cell) & 1))
+    for min_area in 1..=10 { expect_same_as_model(3, class_of, min_area) }
+  }
+}
+
+type Side = Int where 1 <= it <= 10
+type FewClasses = Int where 1 <= it <= 4
+
+test "speckled fields match the model" (
+  seed: u64,
+  width: Side,
+  height: Side,
+  classes: FewClasses,
+  min_area: u8,
+) {
+  var rng = random.new(seed)
+  expect_same_as_model(
+    width,
+    List.filled_by(width * height, _ => Size(rng.below(classes))),
+    min_area,
+  )
 }

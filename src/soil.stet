@@ -1,0 +1,56 @@
+// Nutrient levels, and the synthetic layers that they come from.
+import random
+import extra/perlin
+import ./grid { Grid, Length }
+
+// A level of each nutrient.
+pub data Mix { nitrogen: F64, phosphorus: F64, potassium: F64 }
+pub Mix is vector
+
+pub fn Mix.zero() -> Mix { Mix { nitrogen: 0.0, phosphorus: 0.0, potassium: 0.0 } }
+
+// In mg/kg, so a million is the whole of the soil.
+pub type Level = F64 where 0.0 <= it <= 1_000_000.0
+
+// One nutrient's levels stay from `low` to `high`, and peak about every `patch_size` cells.
+pub data Layer { low: Level, high: Level, patch_size: Length } where low <= high
+
+pub data Layers { nitrogen: Layer, phosphorus: Layer, potassium: Layer }
+
+// Returns each cell's mix.
+pub fn generate(grid: Grid, seed: u64, layers: Layers) -> List<Mix> {
+  claim result.size == grid.area
+
+  // Each nutrient gets a seed of its own, or equal layers would rise and fall together.
+  var seeds = random.new(seed)
+  nitrogen = layers.nitrogen.noise(seeds.next())
+  phosphorus = layers.phosphorus.noise(seeds.next())
+  potassium = layers.potassium.noise(seeds.next())
+
+  List.filled_by(grid.area, cell => {
+    // This samples the middle of the cell, since the noise is the same for every seed at (0, 0).
+    (x, y) = (F64(grid.column(cell)) + 0.5, F64(grid.row(cell)) + 0.5)
+    Mix {
+      nitrogen: layers.nitrogen.level(nitrogen.sample(x, y)),
+      phosphorus: layers.phosphorus.level(phosphorus.sample(x, y)),
+      potassium: layers.potassium.level(potassium.sample(x, y)),
+    }
+  })
+}
+
+// The second octave roughens the patches' outlines, as in real soil.
+fn Layer.noise(self, seed: u64) -> perlin.Noise {
+  perlin.Noise { grid_spacing: F64(@patch_size), seed, octaves: 2, gain: 0.35 }
+}
+
+// Stretches noise, which is from -1 to 1, over the layer's range.
+fn Layer.level(self, noise: F64) -> F64 { @low + (@high - @low) * (noise + 1.0) / 2.0 }
+
+// Averages each nutrient over some of the cells.
+pub fn mean(mixes: [Mix], cells: [Size]) -> Mix {
+  require not cells.is_empty()
+
+  var total = Mix.zero()
+  for cell in cells { total += mixes[cell] }
+  total / F64(cells.size)
+}

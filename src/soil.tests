@@ -1,0 +1,47 @@
+const layer = Layer { low: 10.0, high: 50.0, patch_size: 20 }
+const alike = Layers { nitrogen: layer, phosphorus: layer, potassium: layer }
+
+fn field(seed: u64, layers: Layers) -> List<Mix> {
+  generate(Grid.of(30, 20) else panic("too large"), seed, layers)
+}
+
+test "a seed repeats its field, and another seed doesn't" {
+  expect field(1, alike) == field(1, alike)
+  expect field(1, alike) != field(2, alike)
+}
+
+test "equal layers still vary independently" {
+  expect field(1, alike).all(mix => {
+    mix.nitrogen != mix.phosphorus
+      and mix.phosphorus != mix.potassium
+      and mix.potassium != mix.nitrogen
+  })
+}
+
+test "each nutrient stays in its own layer's range" (seed: u64, layers: Layers) {
+  for mix in field(seed, layers) {
+    expect layers.nitrogen.low <= mix.nitrogen <= layers.nitrogen.high
+    expect layers.phosphorus.low <= mix.phosphorus <= layers.phosphorus.high
+    expect layers.potassium.low <= mix.potassium <= layers.potassium.high
+  }
+}
+
+test "levels change gradually, and cover most of their range" {
+  levels = field(each(1, 2, 3), alike).map(mix => mix.nitrogen)
+  for cell, level in levels {
+    if cell % 30 > 0 { expect (level - levels[cell - 1]).abs() < 8.0 }
+    if cell >= 30 { expect (level - levels[cell - 30]).abs() < 8.0 }
+  }
+
+  expect levels.any(level => level < 20.0) and levels.any(level => level > 40.0)
+}
+
+test "a mean takes each nutrient apart, and only the listed cells" {
+  mixes = [
+    Mix { nitrogen: 1.0, phosphorus: 10.0, potassium: 100.0 },
+    Mix { nitrogen: 9.0, phosphorus: 9.0, potassium: 9.0 },
+    Mix { nitrogen: 2.0, phosphorus: 30.0, potassium: 400.0 },
+  ]
+
+  expect mean(mixes, [0, 2]) == Mix { nitrogen: 1.5, phosphorus: 20.0, potassium: 250.0 }
+}

@@ -9,6 +9,22 @@ pub Mix is vector
 
 pub fn Mix.zero() -> Mix { Mix { nitrogen: 0.0, phosphorus: 0.0, potassium: 0.0 } }
 
+// Applies `f` to the two levels of each nutrient.
+pub fn Mix.combine(self, other: Mix, f: fn(F64, F64) -> F64) -> Mix {
+  Mix {
+    nitrogen: f(@nitrogen, other.nitrogen),
+    phosphorus: f(@phosphorus, other.phosphorus),
+    potassium: f(@potassium, other.potassium),
+  }
+}
+
+pub fn Mix.total(self) -> F64 { @nitrogen + @phosphorus + @potassium }
+
+pub fn Mix.squared_distance(self, other: Mix) -> F64 {
+  gap = self - other
+  gap.combine(gap, (a, b) => a * b).total()
+}
+
 // In mg/kg, so a million is the whole of the soil.
 pub type Level = F64 where 0.0 <= it <= 1_000_000.0
 

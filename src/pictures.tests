@@ -1,4 +1,6 @@
 import ./grid { Grid }
+import ./plan { Plan, delineate }
+import ./soil { Mix }
 import ./zones { Zoning }
 
 // Builds the zones of a picture in which each letter is a class.
@@ -10,4 +12,13 @@ pub fn zoning_of(rows: [Str]) -> Zoning {
   }
 
   Zoning.of_classes(grid, class_of)
+}
+
+// Plans a picture in which a digit d is a cell with d of nitrogen, 2d of phosphorus and 10d of
+// potassium. Each digit gets a class of its own.
+pub fn plan_of(rows: [Str], min_area: Size) -> Plan {
+  grid = Grid.of(rows[0].size, rows.size) else panic("too large")
+  step = Mix { nitrogen: 1.0, phosphorus: 2.0, potassium: 10.0 }
+  mixes = rows.join("").bytes.map(digit => step * F64(digit - '0'))
+  delineate(grid, mixes, 10, min_area)
 }

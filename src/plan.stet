@@ -1,0 +1,58 @@
+// Takes a field from its cells' nutrients to its finished zones.
+import ./fertility { ClassCount }
+import ./grid { Grid }
+import ./merging { Merge }
+import ./soil { Mix }
+import ./zones { Zoning }
+
+pub type Plan {
+  pub readonly mixes: List<Mix>,
+  pub readonly class_of: List<Size>,
+  pub readonly min_area: Size,
+  pub readonly zoning: Zoning,
+  pub readonly merges: List<Merge>,
+}
+  // A plan never has a zone that's too small to spread, unless the field itself is.
+  claim every cells in @zoning.cells_of {
+    cells.is_empty() or cells.size >= min(@min_area, @zoning.grid.area)
+  }
+
+pub fn delineate(grid: Grid, take mixes: List<Mix>, classes: ClassCount, min_area: Size) -> Plan {
+  require mixes.size == grid.area
+  claim result.zoning.grid == grid and result.min_area == min_area
+
+  class_of = fertility.classify(mixes, classes)
+  var zoning = Zoning.of_classes(grid, class_of)
+  merges = merging.merge_undersized(edit zoning, min_area)
+  Plan { mixes, class_of, min_area, zoning, merges }
+}
+
+// `main_class` is the class that most of the zone's cells have, or the poorest of those that tie.
+pub data Summary { zone: Size, area: Size, main_class: Size, mean: Mix }
+
+// Describes the zones that are left, in order.
+pub fn Plan.summaries(self) -> List<Summary> {
+  claim result.sum(summary => summary.area) == @zoning.grid.area
+
+  var summaries = List<Summary>()
+  for zone, cells in @zoning.cells_of {
+    invariant summaries.sum(summary => summary.area)
+      == @zoning.cells_of[..zone].sum(each => each.size)
+
+    if cells.is_empty() { continue }
+    summaries.push(Summary {
+      zone,
+      area: cells.size,
+      main_class: commonest_class(@class_of, cells),
+      mean: soil.mean(@mixes, cells),
+    })
+  }
+
+  summaries
+}
+
+fn commonest_class(class_of: [Size], cells: [Size]) -> Size {
+  var counts = Map<Size, Int>()
+  for cell in cells { counts.increment(class_of[cell]) }
+  counts.keys().min_by(class => (-counts[class], class)) else panic("the zone has cells")
+}

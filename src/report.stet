@@ -1,0 +1,111 @@
+// Writes a plan as text. Zones and classes are shown from 1.
+import unicode
+import ./merging { Merge }
+import ./plan { Plan, Summary }
+
+pub fn render(plan: Plan) -> Text {
+  summaries = plan.summaries()
+  labels = map_labels(summaries.size)
+  sections = [
+    overview(plan, summaries.size),
+    "Zone map\n" + zone_map(plan, summaries, labels),
+    "Zones (area in cells, mean nutrients in mg/kg)\n" + zone_table(summaries, labels),
+    "Merges\n" + merge_log(plan),
+  ]
+
+  sections.join("\n")
+}
+
+fn cell_count(count: Int) -> Text { count.with_noun("cell", "cells") }
+
+fn overview(plan: Plan, zone_count: Size) -> Text {
+  grid = plan.zoning.grid
+  classes = Set.of(plan.class_of).size
+  var text = "Field: {grid.width} x {grid.height}, {cell_count(grid.area)}\n"
+  text += "Fertility classes: {classes} (class 1 is the poorest)\n"
+  text += "Minimum zone area: {cell_count(plan.min_area)}"
+  if grid.area < plan.min_area { text += " (the whole field is smaller, so it's one zone)" }
+  text + "\nZones: {plan.zoning.cells_of.size} before merging, {zone_count} after\n"
+}
+
+const letters = "ABCDEFGHIJKLMNOPQRSTUVWXYZabcdefghijklmnopqrstuvwxyz"
+
+// Returns `count` different labels, all of the shortest length that there are enough of.
+fn map_labels(count: Size) -> List<Text> {
+  var labels: List<Text> = [""]
+  loop {
+    labels = labels.flat_map(label => letters.bytes.map(letter => "{label}{Char(letter)}"))
+    if labels.size >= count { break }
+  }
+
+  labels.truncate(count)
+  labels
+}
+
+fn zone_map(plan: Plan, summaries: [Summary], labels: [Text]) -> Text {
+  var position_of = Map<Int, Int>(), text = ""
+  for position, summary in summaries { position_of[summary.zone] = position }
+  for row in plan.zoning.zone_of.chunks(plan.zoning.grid.width) {
+    for column, zone in row {
+      if column > 0 {
+        text += if row[column - 1] == zone { " " } else { "|" }
+      }
+
+      text += labels[position_of[zone]]
+    }
+
+    text += "\n"
+  }
+
+  text
+}
+
+fn zone_table(summaries: [Summary], labels: [Text]) -> Text {
+  var rows: List<List<Text>> = [
+    ["Map", "Zone", "Area", "Class", "Nitrogen", "Phosphorus", "Potassium"],
+  ]
+  for position, summary in summaries {
+    rows.push([
+      labels[position],
+      "{summary.zone + 1}",
+      "{summary.area}",
+      "{summary.main_class + 1}",
+      summary.mean.nitrogen.to_fixed(2),
+      summary.mean.phosphorus.to_fixed(2),
+      summary.mean.potassium.to_fixed(2),
+    ])
+  }
+
+  unicode.format_table(rows, [:left, :right, :right, :right, :right, :right, :right])
+}
+
+fn merge_log(plan: Plan) -> Text {
+  if plan.merges.is_empty() { return "None.\n" }
+
+  var text = ""
+  for index, merge in plan.merges {
+    text += "{index + 1}. Zone {merge.zone + 1} ({cell_count(merge.area)}, under {plan.min_area})"
+    text += " into zone {merge.chosen.neighbor + 1} (now {cell_count(merge.area + merge.chosen_area)})"
+    text += ": {reason(merge)}\n"
+  }
+
+  text
+}
+
+// Says why the merge chose its neighbor over the others.
+fn reason(merge: Merge) -> Text {
+  edges = merge.chosen.length.with_noun("edge", "edges")
+  others = merge.borders
+    .filter(border => border != merge.chosen)
+    .sorted_by(border => (-border.length, border.neighbor))
+
+  runner_up = others.first() else return "only neighbor, {edges}"
+  if runner_up.length < merge.chosen.length {
+    return "longest border, {edges} (next is zone {runner_up.neighbor + 1} with {runner_up.length})"
+  }
+
+  tied = others.filter(border => border.length == merge.chosen.length)
+  noun = if tied.size == 1 { "zone" } else { "zones" }
+  numbers = tied.map(border => "{border.neighbor + 1}").join(", ")
+  "longest border, {edges} (tied with {noun} {numbers}; lowest number wins)"
+}

@@ -1,7 +1,7 @@
 // Groups cells into fertility classes by their nutrient mix, with k-means.
 import ./soil { Mix }
 
-pub type ClassCount = Size where it >= 1
+pub type ClassCount = Int where it >= 1
 
 // On a large field, a few cells at the classes' edges can keep moving for hundreds of rounds.
 const max_rounds = 100

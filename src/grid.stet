@@ -1,13 +1,13 @@
 // The shape of a field: a rectangle of square cells, which are numbered from 0 in reading order.
 
-pub type Length = Size where it >= 1
+pub type Length = Int where it >= 1
 
-pub type Grid { pub readonly width: Length, pub readonly height: Length, pub readonly area: Length }
+pub type Grid { pub readonly width: Length, pub readonly height: Length, pub readonly area: Size }
   claim @area == @width * @height
 
 // Returns none if there are too many cells to count.
 pub fn Grid.of(width: Length, height: Length) -> Grid? {
-  area = try Length.of(try width.checked_mul(height))
+  area = try Size.of(try width.checked_mul(height))
   Grid { width, height, area }
 }
 

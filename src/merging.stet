@@ -15,7 +15,7 @@ pub spec fn is_rightful_neighbor(zoning: Zoning, zone: Size, into: Size) -> Bool
   }
 }
 
-pub spec fn keeps_large_zones(after: Zoning, before: Zoning, min_area: Size) -> Bool {
+pub spec fn keeps_large_zones(after: Zoning, before: Zoning, min_area: Int) -> Bool {
   after.cells_of.size == before.cells_of.size and every zone, cells in before.cells_of {
     cells.size < min_area or cells.is_prefix_of(after.cells_of[zone])
   }
@@ -49,7 +49,7 @@ fn goes_first(a: Waiting, b: Waiting) -> Bool { (a.area, a.zone) < (b.area, b.zo
 //
 // The smallest zone goes first. So a cell that moves ends up in a zone at least twice as large,
 // and no cell moves more than log2(area) times.
-pub fn merge_undersized(edit zoning: Zoning, min_area: Size) -> List<Merge> {
+pub fn merge_undersized(edit zoning: Zoning, min_area: Int) -> List<Merge> {
   claim zoning.grid == old zoning.grid
   claim terminates
 
@@ -102,12 +102,7 @@ pub fn merge_undersized(edit zoning: Zoning, min_area: Size) -> List<Merge> {
   log
 }
 
-spec fn is_settled_or_waiting(
-  zoning: Zoning,
-  zone: Size,
-  min_area: Size,
-  queue: [Waiting],
-) -> Bool {
+spec fn is_settled_or_waiting(zoning: Zoning, zone: Size, min_area: Int, queue: [Waiting]) -> Bool {
   if zone >= zoning.cells_of.size { return true }
   area = zoning.cells_of[zone].size
   area == 0 or area >= min_area or area == zoning.grid.area or queue.has(Waiting { area, zone })

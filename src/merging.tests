@@ -4,7 +4,7 @@ import ./model { ModelMerge, model_zones }
 import ./pictures { zoning_of }
 
 // Returns each merge as the zone that went and the zone that took it.
-fn merges_of(rows: [Str], min_area: Size) -> List<(Size, Size)> {
+fn merges_of(rows: [Str], min_area: Int) -> List<(Size, Size)> {
   var zoning = zoning_of(rows)
   merge_undersized(edit zoning, min_area).map(merge => (merge.zone, merge.chosen.neighbor))
 }
@@ -36,7 +36,7 @@ test "a field that's smaller than the minimum ends as one zone" {
   expect merges_of(["a"], 5).is_empty()
 }
 
-fn expect_same_as_model(width: Size, class_of: [Size], min_area: Size) {
+fn expect_same_as_model(width: Size, class_of: [Size], min_area: Int) {
   grid = Grid.of(width, class_of.size / width) else panic("too large")
   var zoning = Zoning.of_classes(grid, class_of)
   log = merge_undersized(edit zoning, min_area).map(merge => ModelMerge {

@@ -1,4 +1,5 @@
-// A slow, plain version of the zoning rules. It's written from the spec, and calls none of the code.
+// A slow, plain version of the zoning rules. It's written from the spec, and calls none of the
+// code.
 
 pub data ModelMerge { zone: Int, area: Int, into: Int, into_area: Int, borders: List<(Int, Int)> }
 pub data Model { zone_of: List<Int>, log: List<ModelMerge> }
@@ -21,7 +22,9 @@ fn edges(width: Int, height: Int) -> List<(Int, Int)> {
 fn first_zones(pairs: [(Int, Int)], class_of: [Size]) -> List<Int> {
   var first_cell = List.filled_by(class_of.size, cell => cell)
   loop {
-    (a, b) = pairs.first_where(((x, y)) => class_of[x] == class_of[y] and first_cell[x] < first_cell[y]) else break
+    (a, b) = pairs.first_where(
+      ((x, y)) => class_of[x] == class_of[y] and first_cell[x] < first_cell[y]
+    ) else break
     first_cell[b] = first_cell[a]
   }
 
@@ -38,15 +41,27 @@ pub fn model_zones(width: Int, class_of: [Size], min_area: Int) -> Model {
     area = zone_of.count(each => each == zone)
     if area >= min_area { break }
 
-    across = pairs.filter(((a, b)) => zone_of[a] == zone and zone_of[b] != zone).map(((_, b)) => zone_of[b])
+    across = pairs
+      .filter(((a, b)) => zone_of[a] == zone and zone_of[b] != zone)
+      .map(((_, b)) => zone_of[b])
     var borders = List<(Int, Int)>(), into = -1, longest = 0
     for other in 0..zone_of.size {
       length = across.count(each => each == other)
       if length > 0 { borders.push((other, length)) }
-      if length > longest { into = other; longest = length }
+      if length > longest {
+        into = other
+        longest = length
+      }
     }
 
-    log.push(ModelMerge { zone, area, into, into_area: zone_of.count(each => each == into), borders })
+    log.push(ModelMerge {
+      zone,
+      area,
+      into,
+      into_area: zone_of.count(each => each == into),
+      borders,
+    })
+
     zone_of = zone_of.map(each => if each == zone { into } else { each })
   }
 

@@ -8,7 +8,7 @@ import ./zones { Zoning }
 pub type Plan {
   pub readonly mixes: List<Mix>,
   pub readonly class_of: List<Size>,
-  pub readonly min_area: Size,
+  pub readonly min_area: Int,
   pub readonly zoning: Zoning,
   pub readonly merges: List<Merge>,
 }
@@ -17,7 +17,7 @@ pub type Plan {
     cells.is_empty() or cells.size >= min(@min_area, @zoning.grid.area)
   }
 
-pub fn delineate(grid: Grid, take mixes: List<Mix>, classes: ClassCount, min_area: Size) -> Plan {
+pub fn delineate(grid: Grid, take mixes: List<Mix>, classes: ClassCount, min_area: Int) -> Plan {
   require mixes.size == grid.area
   claim result.zoning.grid == grid and result.min_area == min_area
 

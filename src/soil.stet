@@ -28,8 +28,34 @@ pub fn Mix.squared_distance(self, other: Mix) -> F64 {
 // In mg/kg, so a million is the whole of the soil.
 pub type Level = F64 where 0.0 <= it <= 1_000_000.0
 
+const default_patch_size = 20
+
 // One nutrient's levels stay from `low` to `high`, and peak about every `patch_size` cells.
-pub data Layer { low: Level, high: Level, patch_size: Length } where low <= high
+pub data Layer { low: Level, high: Level, patch_size: Length = default_patch_size }
+  where low <= high
+
+pub Layer is Shown {
+  fn text(self) -> Text { "{@low}:{@high}:{@patch_size}" }
+}
+
+pub Layer is FromText {
+  misfit = "must be LOW:HIGH[:PATCH], with 0 <= LOW <= HIGH <= 1000000 and a whole PATCH from 1"
+
+  fn read(text: Str) -> Layer? {
+    (first, rest) = text.cut(':')
+    (second, third) = (try rest).cut(':')
+    low = try Level.of(try first.to_float())
+    high = try Level.of(try second.to_float())
+    patch_size = if third is some(digits) {
+      try Length.of(try digits.to_int())
+    } else {
+      default_patch_size
+    }
+
+    if low > high { return none }
+    Layer { low, high, patch_size }
+  }
+}
 
 pub data Layers { nitrogen: Layer, phosphorus: Layer, potassium: Layer }
 

@@ -45,3 +45,28 @@ test "a mean takes each nutrient apart, and only the listed cells" {
 
   expect mean(mixes, [0, 2]) == Mix { nitrogen: 1.5, phosphorus: 20.0, potassium: 250.0 }
 }
+
+test "a layer is read from its text" {
+  expect Layer.read("10:50:20") == layer
+  expect Layer.read("2.5:2.5") == Layer { low: 2.5, high: 2.5, patch_size: 20 }
+  expect Layer.read(
+    each(
+      "",
+      "5",
+      "5:",
+      "9:1",
+      "-1:5",
+      "0:1000001",
+      "nan:5",
+      "1:inf",
+      "1:5:",
+      "1:5:0",
+      "1:5:2.5",
+      "1:5:2:2",
+    )
+  ) is none
+}
+
+test "a layer reads back as it prints" (printed: Layer) {
+  expect Layer.read("{printed}") == printed
+}

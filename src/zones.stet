@@ -199,18 +199,27 @@ pub proof fn alone_is_whole_field(zoning: Zoning, zone: Size) {
   }
 
   if every other: Size { zoning.border_length(zone, other) == 0 } {
-    prove every a in zoning.cells_of[zone] { every b: Size { if zoning.grid.share_edge(a, b) { zoning.zone_of[b] == zone } } } by {
+    prove every a in zoning.cells_of[zone] {
+      every b: Size {
+        if zoning.grid.share_edge(a, b) { zoning.zone_of[b] == zone }
+      }
+    } by {
       prove zoning.border_length(zone, zoning.zone_of[b]) == 0
       prove zoning.zone_of[b] == zone or zoning.edges_to(a, zoning.zone_of[b]) == 0
     }
-    prove every cell in 0..zoning.grid.area { (zoning.zone_of[cell] == zone) == (zoning.zone_of[0] == zone) } by {
+
+    prove every cell in 0..zoning.grid.area {
+      (zoning.zone_of[cell] == zone) == (zoning.zone_of[0] == zone)
+    } by {
       reaches_first_cell(zoning, zone, cell)
     }
+
     if zoning.cells_of[zone].first() is some(own) {
       prove zoning.cells_of[zone].count_of(own) > 0
       prove every other, cells in zoning.cells_of { other == zone or cells.is_empty() } by {
         if cells.first() is some(cell) { prove cells.count_of(cell) > 0 }
       }
+
       sum_without(zoning.cells_of, zone, cells => cells.size)
       prove zoning.cells_of.without(zone).sum(cells => cells.size) == 0
     }
@@ -220,7 +229,12 @@ pub proof fn alone_is_whole_field(zoning: Zoning, zone: Size) {
 // Walks from a cell to the field's first one, left along its row and then up.
 proof fn reaches_first_cell(zoning: Zoning, zone: Size, cell: Size) {
   require cell < zoning.grid.area
-  require every a: Size { every b: Size { if zoning.grid.share_edge(a, b) { (zoning.zone_of[a] == zone) == (zoning.zone_of[b] == zone) } } }
+  require every a: Size {
+    every b: Size {
+      if zoning.grid.share_edge(a, b) { (zoning.zone_of[a] == zone) == (zoning.zone_of[b] == zone) }
+    }
+  }
+
   decreases cell
   claim (zoning.zone_of[cell] == zone) == (zoning.zone_of[0] == zone)
 

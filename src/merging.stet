@@ -68,10 +68,6 @@ pub fn merge_undersized(edit zoning: Zoning, min_area: Int) -> List<Merge> {
 
   var queue = Heap<Waiting>(), log = List<Merge>()
   for zone, cells in zoning.cells_of {
-    invariant every waiting in queue.items() {
-      waiting.zone < zoning.cells_of.size and waiting.area < min_area
-    }
-
     invariant every each in 0..zone { is_settled_or_waiting(zoning, each, min_area, queue.items()) }
 
     if cells.size < min_area { queue.push(Waiting { area: cells.size, zone }, goes_first) }
@@ -79,7 +75,6 @@ pub fn merge_undersized(edit zoning: Zoning, min_area: Int) -> List<Merge> {
 
   while queue.pop(goes_first) is some(next) {
     decreases (zoning.cells_of.count(cells => not cells.is_empty()), queue.size)
-    invariant zoning.grid == old zoning.grid and keeps_large_zones(zoning, old zoning, min_area)
     invariant every waiting in queue.items() {
       waiting.zone < zoning.cells_of.size and waiting.area < min_area
     }

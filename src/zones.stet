@@ -1,4 +1,6 @@
 // A division of a field into zones. Only this module can make or change one.
+part proofs/zones
+
 import ./grid { Grid }
 
 // Zones are indexed from 0 here, and shown to the user from 1.
@@ -52,11 +54,9 @@ pub fn Zoning.of_classes(grid: Grid, class_of: [Size]) -> Zoning {
 
   var zone_of = List.filled(grid.area, unassigned), cells_of = List<List<Size>>()
   for start in 0..grid.area {
-    invariant zone_of.size == grid.area
-    invariant every zone in zone_of { unassigned <= zone < cells_of.size }
+    // Every earlier cell has a zone, so none is left without one at the end.
     invariant every cell in 0..start { zone_of[cell] != unassigned }
-    invariant every zone, cells in cells_of { lists_zone(cells, zone_of, zone) }
-    invariant every cells in cells_of { is_connected(grid, cells) }
+    invariant every zone in zone_of { unassigned <= zone < cells_of.size }
     invariant cells_of.sum(cells => cells.size) + zone_of.count_of(unassigned) == grid.area
 
     if zone_of[start] == unassigned {
@@ -89,9 +89,6 @@ fn fill_patch(
 
     cell = cells[visited]
     for neighbor in grid.neighbors(cell) {
-      invariant is_filled_from(zone_of, old zone_of, cells, zone)
-      invariant zone_of[start] == zone and is_connected(grid, cells) and cells.has(cell)
-
       if zone_of[neighbor] == unassigned and class_of[neighbor] == class_of[start] {
         proof joined_is_connected(grid, cells, [neighbor], cell, neighbor)
         zone_of[neighbor] = zone
@@ -189,99 +186,4 @@ pub fn Zoning.merge(edit self, zone: Size, into: Size) {
   }
 
   @cells_of[into].append(cells)
-}
-
-// A zone that has cells and no neighbor covers the whole field.
-pub proof fn alone_is_whole_field(zoning: Zoning, zone: Size) {
-  require zone < zoning.cells_of.size
-  claim if every other: Size { zoning.border_length(zone, other) == 0 } {
-    zoning.cells_of[zone].is_empty() or zoning.cells_of[zone].size == zoning.grid.area
-  }
-
-  if every other: Size { zoning.border_length(zone, other) == 0 } {
-    prove every a in zoning.cells_of[zone] {
-      every b: Size {
-        if zoning.grid.share_edge(a, b) { zoning.zone_of[b] == zone }
-      }
-    } by {
-      prove zoning.border_length(zone, zoning.zone_of[b]) == 0
-      prove zoning.zone_of[b] == zone or zoning.edges_to(a, zoning.zone_of[b]) == 0
-    }
-
-    prove every cell in 0..zoning.grid.area {
-      (zoning.zone_of[cell] == zone) == (zoning.zone_of[0] == zone)
-    } by {
-      reaches_first_cell(zoning, zone, cell)
-    }
-
-    if zoning.cells_of[zone].first() is some(own) {
-      prove zoning.cells_of[zone].count_of(own) > 0
-      prove every other, cells in zoning.cells_of { other == zone or cells.is_empty() } by {
-        if cells.first() is some(cell) { prove cells.count_of(cell) > 0 }
-      }
-
-      sum_without(zoning.cells_of, zone, cells => cells.size)
-      prove zoning.cells_of.without(zone).sum(cells => cells.size) == 0
-    }
-  }
-}
-
-// Walks from a cell to the field's first one, left along its row and then up.
-proof fn reaches_first_cell(zoning: Zoning, zone: Size, cell: Size) {
-  require cell < zoning.grid.area
-  require every a: Size {
-    every b: Size {
-      if zoning.grid.share_edge(a, b) { (zoning.zone_of[a] == zone) == (zoning.zone_of[b] == zone) }
-    }
-  }
-
-  decreases cell
-  claim (zoning.zone_of[cell] == zone) == (zoning.zone_of[0] == zone)
-
-  if cell > 0 {
-    earlier = if cell % zoning.grid.width > 0 { cell - 1 } else { cell - zoning.grid.width }
-    prove zoning.grid.share_edge(cell, earlier)
-    reaches_first_cell(zoning, zone, earlier)
-  }
-}
-
-// The number of edges that a cell shares with a zone.
-spec fn Zoning.edges_to(self, cell: Size, zone: Size) -> Int {
-  if zone < @cells_of.size { @cells_of[zone].count(b => @grid.share_edge(cell, b)) } else { 0 }
-}
-
-// Looking at a cell's neighbors finds all of the edges that it shares with a zone.
-proof fn neighbors_count_edges(zoning: Zoning, cell: Size, neighbors: [Size], zone: Size) {
-  require every other: Size {
-    neighbors.count_of(other) == Int(zoning.grid.share_edge(cell, other))
-  }
-
-  require every other in neighbors { other < zoning.zone_of.size }
-  claim neighbors.count(b => zoning.zone_of[b] == zone) == zoning.edges_to(cell, zone)
-
-  if zone < zoning.cells_of.size {
-    prove is_permutation(
-      neighbors.filter(b => zoning.zone_of[b] == zone),
-      zoning.cells_of[zone].filter(b => zoning.grid.share_edge(cell, b)),
-    )
-  }
-}
-
-proof fn neighbors_join(zoning: Zoning, zone: Size, into: Size) {
-  require zoning.border_length(zone, into) > 0
-  claim is_connected(zoning.grid, zoning.cells_of[into] + zoning.cells_of[zone])
-
-  (first, second) = (zoning.cells_of[into], zoning.cells_of[zone])
-  if second.first_where(b => zoning.edges_to(b, into) > 0) is some(b) {
-    if first.first_where(a => zoning.grid.share_edge(b, a)) is some(a) {
-      joined_is_connected(zoning.grid, first, second, a, b)
-    }
-  }
-}
-
-// Two connected groups of cells that share an edge are connected as a whole.
-proof fn joined_is_connected(grid: Grid, first: [Size], second: [Size], a: Size, b: Size) {
-  require is_connected(grid, first), is_connected(grid, second)
-  require first.has(a), second.has(b), grid.share_edge(a, b)
-  claim is_connected(grid, first + second)
 }

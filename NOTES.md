@@ -6,6 +6,9 @@
 - **How are zones numbered?** Ties depend on it. They're numbered from 1 before any merge, by their
   first cell in reading order. The neighbor keeps its number in a merge, and nothing is renumbered,
   so the final numbers have gaps and match the log.
+- **Should a speckled field be allowed to snowball?** When most zones start as single cells, most
+  borders tie, and the spec's rule keeps feeding the lowest-numbered zone. With a class for every
+  cell, the whole field can end as one zone. The rule is followed as written.
 - **What is a layer?** It's taken to be a lowest level, a highest level and a patch size, from which
   the seed makes the values. No survey data is read.
 
@@ -19,3 +22,13 @@
 6. What's printed is what happened: the map, the areas and the means describe the same zones, and
    the log has every merge with its real reason.
 7. The same options always give the same report.
+
+## Other rules
+- Classes come from k-means, with each nutrient rescaled to its range across the field, so the
+  three count equally. It stops when no cell moves, or after 100 rounds.
+- Classes are ranked by the sum of their three rescaled means, and class 1 is the poorest.
+- A field with too few different mixes gets fewer classes than were asked for. The report gives the
+  number that it has.
+- A zone's class in the table is the commonest among its cells, or the poorest of those that tie.
+- Two neighboring zones that both reach the minimum stay apart, even if they have the same class.
+- The map's labels run from A to Z and then a to z. With more than 52 zones, they all get longer.

@@ -1,5 +1,5 @@
 import random
-import ./model { model_zones }
+import ./model { ModelMerge, model_zones }
 import ./pictures { plan_of }
 
 test "a whole report" {
@@ -42,6 +42,12 @@ test "a tie names the zones that lost it, and no shorter border" {
   )
 }
 
+test "the runner-up has the next longest border, and the lowest number of those that do" {
+  // The 5s share one edge with zone 2, and two each with zones 4 and 5.
+  expect merge_log(plan_of(["11111", "25553", "24433", "24433", "24433"], 4))
+    .ends_with("into zone 1 (now 8 cells): longest border, 3 edges (next is zone 4 with 2)\n")
+}
+
 test "a field that's smaller than the minimum says so" {
   expect render(plan_of(["19"], 3))
     .contains("3 cells (the whole field is smaller, so it's one zone)\n")
@@ -59,38 +65,106 @@ test "labels get longer when the letters run out, and never repeat" {
 type Side = Int where 1 <= it <= 10
 type MinArea = Int where 1 <= it <= 12
 
-// Reads the report back as a user would, and compares it with the model's zones.
+fn counted(count: Int, noun: Str) -> Text {
+  if count == 1 { "1 {noun}" } else { "{count} {noun}s" }
+}
+
+// Each cell has its zone's label, with a `|` just where a row crosses into another zone.
+fn expected_map(zone_of: [Int], width: Size, label_of: Map<Int, Text>) -> List<Text> {
+  var rows: List<Text> = List.filled(zone_of.size / width, "")
+  for cell, zone in zone_of {
+    mark = if cell % width == 0 { "" } else if zone == zone_of[cell - 1] { " " } else { "|" }
+    rows[cell / width].add("{mark}{label_of[zone]}")
+  }
+
+  rows
+}
+
+// The table's columns after the label, for a zone whose cells have the digits `own`. A digit's
+// class is its rank among all of the field's.
+fn expected_columns(zone: Int, own: [Size], all: [Size]) -> List<Text> {
+  commonest = own.min_by(digit => (-own.count(each => each == digit), digit)) else panic("no cells")
+  class = Set.of(all).count(digit => digit <= commonest)
+  means = [1, 2, 10].map(step => (F64(step * own.sum()) / F64(own.size)).to_fixed(2))
+  ["{zone + 1}", "{own.size}", "{class}", means[0], means[1], means[2]]
+}
+
+// The model lists a merge's borders from the lowest zone up.
+fn expected_reason(merge: ModelMerge) -> Text {
+  var edges = 0, best_rivals = List<Text>(), best_length = 0
+  for (zone, length) in merge.borders {
+    if zone == merge.into {
+      edges = length
+    } else if length > best_length {
+      best_rivals = ["{zone + 1}"]
+      best_length = length
+    } else if length == best_length {
+      best_rivals.push("{zone + 1}")
+    }
+  }
+
+  if best_rivals.is_empty() { return "only neighbor, {counted(edges, "edge")}" }
+  aside = if best_length < edges {
+    "next is zone {best_rivals[0]} with {best_length}"
+  } else if best_rivals.size == 1 {
+    "tied with zone {best_rivals[0]}; lowest number wins"
+  } else {
+    "tied with zones {best_rivals.join(", ")}; lowest number wins"
+  }
+
+  "longest border, {counted(edges, "edge")} ({aside})"
+}
+
+fn expected_log(merges: [ModelMerge], min_area: Int) -> List<Text> {
+  if merges.is_empty() { return ["None."] }
+
+  List.filled_by(merges.size, index => {
+    merge = merges[index]
+    gone = "Zone {merge.zone + 1} ({counted(merge.area, "cell")}, under {min_area})"
+    grown = "zone {merge.into + 1} (now {merge.area + merge.into_area} cells)"
+    "{index + 1}. {gone} into {grown}: {expected_reason(merge)}"
+  })
+}
+
+// Reads the report back as a user would, and compares all of it with the model's zones.
 fn expect_report_matches_model(seed: u64, width: Size, height: Size, min_area: Int) {
   var rng = random.new(seed)
   digits = List.filled_by(width * height, _ => Size(rng.below(5)))
   rows = digits.chunks(width).map(row => row.map(digit => "{digit}").join(""))
   text = render(plan_of(rows.map(row => row[..]), min_area))
-  [_, map, table, log] =
-    text.split_text("\n\n").map(section => section.lines()) else panic("{text}")
+  [top, map, table, log] = text.split_text("\n\n")
+      .map(section => section.lines().map(line => "{line}"))
+    else panic("{text}")
+
   model = model_zones(width, digits, min_area)
+  zones = Set.of(model.zone_of).keys().sorted()
 
-  drawn = map[1..].join(" ").replace("|", " ")
-  labels = drawn.words().list()
-  expect map.size - 1 == height and labels.size == digits.size
-  expect table.size - 2 == Set.of(model.zone_of).size
-  for line in table[2..] {
-    [label, zone, area, _, nitrogen, ..] = line.words().list() else panic("{line}")
-    cells = List.filled_by(digits.size, cell => cell).filter(cell => labels[cell] == label)
-    expect area == "{cells.size}"
-    expect cells.all(cell => zone == "{model.zone_of[cell] + 1}")
-    expect nitrogen == (F64(cells.sum(cell => digits[cell])) / F64(cells.size)).to_fixed(2)
+  aside = if digits.size < min_area {
+    " (the whole field is smaller, so it's one zone)"
+  } else {
+    ""
   }
 
-  expect log.size - 1 == max(model.log.size, 1)
-  for index, merge in model.log {
-    line = log[index + 1]
-    expect line.starts_with("{index + 1}. Zone {merge.zone + 1} ({merge.area} cell")
-    expect line.contains("into zone {merge.into + 1} (now {merge.area + merge.into_area} cells)")
-    longest = merge.borders.map(border => border.1).max() else panic("a merge has a border")
-    expect line.contains(", {longest} edge")
-    expect line.contains("only neighbor") == (merge.borders.size == 1)
-    expect line.contains("tied") == (merge.borders.count(border => border.1 == longest) > 1)
+  expect top == [
+    "Field: {width} x {height}, {counted(digits.size, "cell")}",
+    "Fertility classes: {Set.of(digits).size} (class 1 is the poorest)",
+    "Minimum zone area: {counted(min_area, "cell")}{aside}",
+    "Zones: {zones.size + model.log.size} before merging, {zones.size} after",
+  ]
+
+  expect table.size - 2 == zones.size
+  cells = List.filled_by(digits.size, cell => cell)
+  var label_of = Map<Int, Text>()
+  for position, zone in zones {
+    columns = table[position + 2].words().map(word => "{word}")
+    own = cells.filter(cell => model.zone_of[cell] == zone).map(cell => digits[cell])
+    expect columns[1..] == expected_columns(zone, own, digits)
+    label_of[zone] = columns[0]
   }
+
+  expect Set.of(label_of.values()).size == zones.size
+  expect map[1..] == expected_map(model.zone_of, width, label_of)
+  expect log[1..] == expected_log(model.log, min_area)
 }
 
 test "the map, the table and the log all match the model" (
@@ -104,4 +178,8 @@ test "the map, the table and the log all match the model" (
 
 test "a map with more zones than letters matches the model" {
   expect_report_matches_model(1, 15, 15, 1)
+}
+
+test "large speckled fields match the model, with every kind of reason" {
+  expect_report_matches_model(each(1, 2, 3), 12, 11, each(2, 6, 20))
 }

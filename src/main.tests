@@ -29,6 +29,47 @@ test "flat layers give one zone, with each nutrient in its own column" with scen
   })
 }
 
+const readme: Str = embed "../README.md"
+
+test "README.md's example prints just what it shows" with scenarios {
+  (_, some(example)) = readme.cut_text("$ tmp/main ") else panic("README.md has no example")
+  (arguments, some(rest)) = example.cut('\n') else panic("the example has no output")
+  (shown, _) = rest.cut_text("```")
+  with_tool(() => {
+    expect run_command(arguments) == CommandResult { stdout: shown }
+  })
+}
+
+// These are the means that the first version printed. If they change, every seed that a user has
+// saved gives another map.
+test "a saved seed still gives its field" with scenarios {
+  saved = [
+    ("0", "37.86       29.98     272.99"),
+    ("257", "35.90       35.33     126.37"),
+    ("4294967297", "18.16       43.58     238.33"),
+    ("18446744073709551615", "20.68       44.45     232.47"),
+  ]
+
+  with_tool(() => {
+    for (seed, means) in saved {
+      result = run_command("--seed {seed} --width 4 --height 3 --classes 1")
+      expect result.stdout.contains("  {means}\n")
+    }
+  })
+}
+
+test "an option that's left out has the default that README.md gives" with scenarios {
+  spelled_out = [
+    "--seed 1 --width 36 --height 18 --classes 4 --min-area 25",
+    "--nitrogen 5:45:20 --phosphorus 8:60:20 --potassium 80:300:20",
+  ]
+
+  with_tool(() => {
+    result = run_command("")
+    expect result.exit_code == 0 and result == run_command(spelled_out.join(" "))
+  })
+}
+
 test "the same options give the same report, and each option changes it" with scenarios {
   with_tool(() => {
     usual = run_command("").stdout

@@ -10,6 +10,13 @@ test "a seed repeats its field, and another seed doesn't" {
   expect field(1, alike) != field(2, alike)
 }
 
+test "every bit of a seed changes every nutrient's layer" {
+  (usual, other) = (field(0, alike), field(u64(1) << each(0..64), alike))
+  expect other.map(mix => mix.nitrogen) != usual.map(mix => mix.nitrogen)
+  expect other.map(mix => mix.phosphorus) != usual.map(mix => mix.phosphorus)
+  expect other.map(mix => mix.potassium) != usual.map(mix => mix.potassium)
+}
+
 test "equal layers still vary independently" {
   expect field(1, alike).all(mix => {
     mix.nitrogen != mix.phosphorus

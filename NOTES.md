@@ -25,7 +25,8 @@
 
 ## Other rules
 - Classes come from k-means, with each nutrient rescaled to its range across the field, so the
-  three count equally. It stops when no cell moves, or after 100 rounds.
+  three count equally. It starts from the field's mean, and adds the cell that's farthest from
+  every center until there are enough. It stops when no cell moves, or after 100 rounds.
 - Classes are ranked by the sum of their three rescaled means, and class 1 is the poorest.
 - A field with too few different mixes gets fewer classes than were asked for. The report gives the
   number that it has.

@@ -1,4 +1,5 @@
 import ./grid
+import ./k_means { Levels, model_classes }
 
 fn mixes_of(levels: [(Int, Int, Int)]) -> List<Mix> {
   levels.map(((n, p, k)) => Mix { nitrogen: F64(n), phosphorus: F64(p), potassium: F64(k) })
@@ -58,4 +59,27 @@ test "each cell of a generated field is nearest to its own class's mean" (
     own = point.squared_distance(means[classes[cell]])
     expect means.all(mean => own <= point.squared_distance(mean))
   }
+}
+
+fn levels_of(mixes: [Mix]) -> List<Levels> {
+  mixes.map(mix => [mix.nitrogen, mix.phosphorus, mix.potassium])
+}
+
+test "a field with many equal levels gets the model's classes" (
+  first: (Amount, Amount, Amount),
+  rest: List<(Amount, Amount, Amount)>,
+  count: FewClasses,
+) {
+  var levels: List<(Int, Int, Int)> = [first]
+  for each in rest { levels.push(each) }
+  mixes = mixes_of(levels)
+  expect classify(mixes, count) == model_classes(levels_of(mixes), count, 100)
+}
+
+test "a field that's slow to settle stops after exactly 100 rounds" {
+  // On a long, even slope, the classes' edges creep along a few cells at a time.
+  mixes = mixes_of(List.filled_by(1200, cell => (cell, 0, 0)))
+  classes = classify(mixes, 12)
+  rounds = each(99, 100, 101)
+  expect (classes == model_classes(levels_of(mixes), 12, rounds)) == (rounds == 100)
 }

@@ -56,7 +56,7 @@ The map shows each zone by its letter in the table, with a `|` where a row cross
 A layer's levels stay between LOW and HIGH, in mg/kg from 0 to 1,000,000. PATCH is about how many
 cells apart its peaks are, and is 20 if it's left out.
 
-It exits with 2 for a bad option, 1 if the output couldn't be written, and 102 if it's refused the
+It exits with 2 for a bad option, 1 if the report couldn't be written, and 102 if it's refused the
 memory that the field needs. A million cells take 3 to 8 seconds and 80 to 400 MB, depending on how
 speckled they are, and more classes take longer.
 

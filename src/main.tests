@@ -1,5 +1,5 @@
 // These tests run the real main on a simulated machine.
-import server/scenarios { CommandResult, run_command }
+import server/scenarios { CommandResult, run_command, start_command }
 
 fn with_tool(scene: fn()) { scenarios.run(main, autostart: false, scene) }
 
@@ -105,5 +105,15 @@ test "a bad option is refused by name" with scenarios {
       expect run_command(arguments)
         == CommandResult { exit_code: 2, stderr: "soil-zones: {message} (see --help)\n" }
     }
+  })
+}
+
+test "a report that can't be written exits with 1, and says so" with scenarios {
+  with_tool(() => {
+    tool = start_command("--width 3 --height 2")
+    tool.close_output()
+    expect tool.wait_for_exit(1s) == 1
+    expect tool.stderr()
+      == "soil-zones: the output is incomplete: \"standard output\": it's closed\n"
   })
 }

@@ -29,6 +29,14 @@ mv out first
 expect_exit 0 "$PROGRAM" --seed 7
 diff first out
 
+# Standard output is closed, so the report has nowhere to go.
+expect_exit 1 sh -c '"$0" >&-' "$PROGRAM"
+expect_text err 'the output is incomplete'
+
+# No machine has the memory for this field, so it's refused at once.
+expect_exit 102 "$PROGRAM" --width 100000000 --height 100000000
+expect_text err 'ran out of memory'
+
 # A million cells of nearly pure speckle, which takes hundreds of thousands of merges.
 expect_exit 0 "$PROGRAM" --width 1000 --height 1000 --classes 6 --min-area 500 \
   --nitrogen 5:45:1 --phosphorus 8:60:1 --potassium 80:300:1

@@ -15,6 +15,14 @@ pub spec fn is_rightful_neighbor(zoning: Zoning, zone: Size, into: Size) -> Bool
   }
 }
 
+// No zone that's left is smaller than `zone`, and none with a lower number is as small.
+pub spec fn is_smallest(zoning: Zoning, zone: Size) -> Bool {
+  zone < zoning.cells_of.size and every other, cells in zoning.cells_of {
+    area = zoning.cells_of[zone].size
+    cells.is_empty() or area < cells.size or (area == cells.size and zone <= other)
+  }
+}
+
 pub spec fn keeps_large_zones(after: Zoning, before: Zoning, min_area: Int) -> Bool {
   after.cells_of.size == before.cells_of.size and every zone, cells in before.cells_of {
     cells.size < min_area or cells.is_prefix_of(after.cells_of[zone])
@@ -63,11 +71,15 @@ pub fn merge_undersized(edit zoning: Zoning, min_area: Int) -> List<Merge> {
     state.area(zone) < min_area and is_rightful_neighbor(state, zone, into)
   }
 
+  // The smallest zone goes first.
+  claim before Zoning.merge(state, zone, _) { is_smallest(state, zone) }
+
   // A zone that was large enough to begin with never loses a cell.
   claim keeps_large_zones(zoning, old zoning, min_area)
 
   var queue = Heap<Waiting>(), log = List<Merge>()
   for zone, cells in zoning.cells_of {
+    invariant is_heap(queue.items(), goes_first)
     invariant every each in 0..zone { is_settled_or_waiting(zoning, each, min_area, queue.items()) }
 
     if cells.size < min_area { queue.push(Waiting { area: cells.size, zone }, goes_first) }
@@ -75,6 +87,7 @@ pub fn merge_undersized(edit zoning: Zoning, min_area: Int) -> List<Merge> {
 
   while queue.pop(goes_first) is some(next) {
     decreases (zoning.cells_of.count(cells => not cells.is_empty()), queue.size)
+    invariant is_heap(queue.items(), goes_first)
     invariant every waiting in queue.items() {
       waiting.zone < zoning.cells_of.size and waiting.area < min_area
     }

@@ -23,6 +23,37 @@ pub spec fn is_smallest(zoning: Zoning, zone: Size) -> Bool {
   }
 }
 
+// The merge has the true areas, and lists each of its zone's neighbors once, with the true border.
+pub spec fn Merge.describes(self, zoning: Zoning) -> Bool {
+  zoning.cells_of.get(@zone)?.size == @area
+    and zoning.cells_of.get(@chosen.neighbor)?.size == @chosen_area
+    and @borders.has(@chosen)
+    and (every border in @borders {
+      border.length == zoning.border_length(@zone, border.neighbor)
+    })
+    and every other: Size {
+      @borders.count(border => border.neighbor == other)
+        == Int(zoning.border_length(@zone, other) > 0)
+    }
+}
+
+// The rules call for just this merge in `before`, and making it gives `after`.
+pub spec fn Merge.is_step(self, before: Zoning, after: Zoning, min_area: Int) -> Bool {
+  @describes(before)
+    and @area < min_area
+    and is_smallest(before, @zone)
+    and is_rightful_neighbor(before, @zone, @chosen.neighbor)
+    and after.is_merged_from(before, @zone, @chosen.neighbor)
+}
+
+// The log's merges, and nothing else, turn `first` into `last`.
+pub spec fn leads_to(log: [Merge], first: Zoning, last: Zoning, min_area: Int) -> Bool {
+  merge = log.last() else return last == first
+  any before: Zoning {
+    leads_to(log[..log.size - 1], first, before, min_area) and merge.is_step(before, last, min_area)
+  }
+}
+
 pub spec fn keeps_large_zones(after: Zoning, before: Zoning, min_area: Int) -> Bool {
   after.cells_of.size == before.cells_of.size and every zone, cells in before.cells_of {
     cells.size < min_area or cells.is_prefix_of(after.cells_of[zone])
@@ -36,6 +67,8 @@ fn plan_merge(zoning: Zoning, zone: Size) -> Merge? {
     some(merge) => merge.zone == zone and is_rightful_neighbor(zoning, zone, merge.chosen.neighbor)
     none => every other: Size { zoning.border_length(zone, other) == 0 }
   }
+
+  claim if result is some(merge) { merge.describes(zoning) }
 
   borders = zoning.borders(zone).map((neighbor, length) => Border { neighbor, length })
   chosen = try borders.min_by(border => (-border.length, border.neighbor))
@@ -74,6 +107,9 @@ pub fn merge_undersized(edit zoning: Zoning, min_area: Int) -> List<Merge> {
   // The smallest zone goes first.
   claim before Zoning.merge(state, zone, _) { is_smallest(state, zone) }
 
+  // The log has every merge as it was made, and the zones change in no other way.
+  claim leads_to(result, old zoning, zoning, min_area)
+
   // A zone that was large enough to begin with never loses a cell.
   claim keeps_large_zones(zoning, old zoning, min_area)
 
@@ -88,6 +124,7 @@ pub fn merge_undersized(edit zoning: Zoning, min_area: Int) -> List<Merge> {
   while queue.pop(goes_first) is some(next) {
     decreases (zoning.cells_of.count(cells => not cells.is_empty()), queue.size)
     invariant is_heap(queue.items(), goes_first)
+    invariant leads_to(log, old zoning, zoning, min_area)
     invariant every waiting in queue.items() {
       waiting.zone < zoning.cells_of.size and waiting.area < min_area
     }

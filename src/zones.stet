@@ -222,10 +222,19 @@ pub fn Zoning.borders(self, zone: Size) -> Map<Size, Int> {
   lengths
 }
 
+// These are the zones of `before`, except that all of `zone`'s cells are now in `into`.
+pub spec fn Zoning.is_merged_from(self, before: Zoning, zone: Size, into: Size) -> Bool {
+  @grid == before.grid
+    and @cells_of.size == before.cells_of.size
+    and every cell, was in before.zone_of {
+      @zone_of.get(cell) == if was == zone { into } else { was }
+    }
+}
+
 // Gives all of a zone's cells to a neighbor.
 pub fn Zoning.merge(edit self, zone: Size, into: Size) {
   proved require @border_length(zone, into) > 0
-  claim @grid == old @grid and @cells_of.size == old @cells_of.size
+  claim @is_merged_from(old self, zone, into)
   claim @cells_of[zone].is_empty()
   claim @cells_of[into] == old @cells_of[into] + old @cells_of[zone]
   claim every other in 0..@cells_of.size {

@@ -17,9 +17,19 @@ pub type Plan {
     cells.is_empty() or cells.size >= min(@min_area, @zoning.grid.area)
   }
 
+  // Its zones began as the classes' patches, and all that has happened to them since is in the log.
+  claim any first: Zoning {
+    first.is_patches_of(@class_of)
+      and zones.is_in_reading_order(first.zone_of)
+      and merging.leads_to(@merges, first, @zoning, @min_area)
+      and merging.keeps_large_zones(@zoning, first, @min_area)
+  }
+
 pub fn delineate(grid: Grid, take mixes: List<Mix>, classes: ClassCount, min_area: Int) -> Plan {
   require mixes.size == grid.area
   claim result.zoning.grid == grid and result.min_area == min_area
+  claim identical(result.mixes, old mixes)
+  claim result.class_of == fertility.classify(old mixes, classes)
 
   class_of = fertility.classify(mixes, classes)
   var zoning = Zoning.of_classes(grid, class_of)

@@ -2,6 +2,7 @@
 import unicode
 import ./merging { Merge }
 import ./plan { Plan, Summary }
+import ./reasons
 
 pub fn render(plan: Plan) -> Text {
   summaries = plan.summaries()
@@ -95,17 +96,14 @@ fn merge_log(plan: Plan) -> Text {
 // Says why the merge chose its neighbor over the others.
 fn reason(merge: Merge) -> Text {
   edges = merge.chosen.length.with_noun("edge", "edges")
-  others = merge.borders
-    .filter(border => border != merge.chosen)
-    .sorted_by(border => (-border.length, border.neighbor))
-
-  runner_up = others.first() else return "only neighbor, {edges}"
-  if runner_up.length < merge.chosen.length {
-    return "longest border, {edges} (next is zone {runner_up.neighbor + 1} with {runner_up.length})"
+  match reasons.reason_for(merge) {
+    :only_neighbor => "only neighbor, {edges}"
+    :longest(next) =>
+      "longest border, {edges} (next is zone {next.neighbor + 1} with {next.length})"
+    :tied(losers) => {
+      noun = if losers.size == 1 { "zone" } else { "zones" }
+      numbers = losers.map(zone => "{zone + 1}").join(", ")
+      "longest border, {edges} (tied with {noun} {numbers}; lowest number wins)"
+    }
   }
-
-  tied = others.filter(border => border.length == merge.chosen.length)
-  noun = if tied.size == 1 { "zone" } else { "zones" }
-  numbers = tied.map(border => "{border.neighbor + 1}").join(", ")
-  "longest border, {edges} (tied with {noun} {numbers}; lowest number wins)"
 }

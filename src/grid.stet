@@ -7,6 +7,11 @@ pub type Grid { pub readonly width: Length, pub readonly height: Length, pub rea
 
 // Returns none if there are too many cells to count.
 pub fn Grid.of(width: Length, height: Length) -> Grid? {
+  claim match result {
+    some(grid) => grid.width == width and grid.height == height
+    none => width * height > 1 << 56
+  }
+
   area = try Size.of(try width.checked_mul(height))
   Grid { width, height, area }
 }

@@ -32,7 +32,31 @@ fn Options.layers(self) -> Layers {
   Layers { nitrogen: @nitrogen, phosphorus: @phosphorus, potassium: @potassium }
 }
 
+// The report for some options. A claim can only call code that always gives the same answer, so
+// this depends on nothing else.
+spec fn Options.is_reported_by(self, text: [u8]) -> Bool {
+  grid = Grid.of(@width, @height) else return false
+  layers = Layers { nitrogen: @nitrogen, phosphorus: @phosphorus, potassium: @potassium }
+  mixes = soil.generate(grid, @seed, layers)
+  text == report.render(plan.delineate(grid, mixes, @classes, @min_area)).bytes
+}
+
 fn main() -> u8 {
+  // What's printed is the report for the options that were given, and it's printed once.
+  claim before io.write_stdout(text) {
+    any cli.read<Options>(_, _, _, _, _) returned options { options.is_reported_by(text) }
+  }
+
+  claim io.write_stdout.calls.size <= 1
+  claim never uses Console except [cli.read, cli.report, io.write_stdout]
+
+  // Every field that can be counted gets its report, and a report that's lost is never a success.
+  claim after cli.read<Options>(_, _, _, _, _) returned options {
+    Grid.of(options.width, options.height) is none or io.write_stdout called
+  }
+
+  claim if io.write_stdout failed _ { result == 1 }
+
   options = cli.read<Options>("soil-zones") catch e { return cli.report(e) }
   grid = Grid.of(options.width, options.height)
     else return cli.report(cli.invalid("soil-zones", "--width times --height is too many cells"))

@@ -31,6 +31,7 @@ pub fn Grid.neighbors(self, cell: Size) -> List<Size> {
   require cell < @area
   claim every other: Size { result.has(other) == @share_edge(cell, other) }
   claim every other: Size { result.count_of(other) <= 1 }
+  claim result.size <= 4
 
   var cells = List<Size>()
   if cell >= @width { cells.push(cell - @width) }

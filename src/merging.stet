@@ -72,6 +72,7 @@ fn plan_merge(zoning: Zoning, zone: Size) -> Merge? {
 
   borders = zoning.borders(zone).map((neighbor, length) => Border { neighbor, length })
   chosen = try borders.min_by(border => (-border.length, border.neighbor))
+  prove zoning.border_length(zone, chosen.neighbor) > 0
   Merge {
     zone,
     area: zoning.area(zone),
@@ -93,6 +94,7 @@ fn goes_first(a: Waiting, b: Waiting) -> Bool { (a.area, a.zone) < (b.area, b.zo
 pub fn merge_undersized(edit zoning: Zoning, min_area: Int) -> List<Merge> {
   claim zoning.grid == old zoning.grid
   claim terminates
+  claim never panics
 
   // Every zone that's left reaches the minimum area, or else is the whole of a smaller field.
   claim every cells in zoning.cells_of {

@@ -78,6 +78,8 @@ const unassigned = -1
 // are in the reading order of their first cells.
 pub fn Zoning.of_classes(grid: Grid, class_of: [Size]) -> Zoning {
   require class_of.size == grid.area
+  claim terminates
+  claim never panics
   claim result.grid == grid
   claim result.is_patches_of(class_of)
   claim is_in_reading_order(result.zone_of)
@@ -126,6 +128,7 @@ fn fill_patch(
   var cells: List<Size> = [start], visited = 0
   zone_of[start] = zone
   while visited < cells.size {
+    decreases grid.area - visited
     invariant is_filled_from(zone_of, old zone_of, cells, zone)
     invariant zone_of[start] == zone and is_connected(grid, cells)
     invariant is_one_class(cells, class_of) and cells[0] == start
@@ -191,7 +194,7 @@ pub fn Zoning.borders(self, zone: Size) -> Map<Size, Int> {
 
   var lengths = Map<Size, Int>()
   for at, cell in @cells_of[zone] {
-    invariant every _, length in lengths { length > 0 }
+    invariant every _, length in lengths { 0 < length <= 4 * at }
     invariant not lengths.has(zone)
     invariant every other: Size {
       other == zone
@@ -201,7 +204,7 @@ pub fn Zoning.borders(self, zone: Size) -> Map<Size, Int> {
     neighbors = @grid.neighbors(cell)
     spec before = lengths
     for seen, neighbor in neighbors {
-      invariant every _, length in lengths { length > 0 }
+      invariant every _, length in lengths { 0 < length <= 4 * at + seen }
       invariant not lengths.has(zone)
       invariant every other: Size {
         other == zone

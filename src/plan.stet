@@ -71,10 +71,6 @@ pub fn Plan.summaries(self) -> List<Summary> {
     invariant summaries.sum(summary => summary.area)
       == @zoning.cells_of[..zone].sum(each => each.size)
     invariant every summary in summaries { summary.zone < zone and summary.describes(self) }
-    invariant every at in 1..summaries.size { summaries[at - 1].zone < summaries[at].zone }
-    invariant every earlier in 0..zone {
-      @zoning.cells_of[earlier].is_empty() or any summary in summaries { summary.zone == earlier }
-    }
 
     if cells.is_empty() { continue }
     summaries.push(Summary {

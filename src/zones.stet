@@ -132,6 +132,8 @@ fn fill_patch(
     invariant is_filled_from(zone_of, old zone_of, cells, zone)
     invariant zone_of[start] == zone and is_connected(grid, cells)
     invariant is_one_class(cells, class_of) and cells[0] == start
+
+    // A visited cell has brought in its neighbors, so the patch is whole once all are visited.
     invariant every at in 0..visited { joins_its_class(grid, class_of, zone_of, cells[at]) }
 
     cell = cells[visited]

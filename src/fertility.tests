@@ -26,6 +26,15 @@ test "a uniform field has one class" {
   expect classify(mixes_of([(5, 6, 7), (5, 6, 7)]), 4) == [0, 0]
 }
 
+test "mixes that barely differ still get classes of their own" {
+  expect classify(mixes_of([(0, 0, 0), (1, 0, 0), (1_000_000, 0, 0)]), 3) == [0, 1, 2]
+}
+
+test "a nutrient with a tiny range counts as much as any other" {
+  mixes = mixes_of([(1, 1, 100), (1, 1, 300), (2, 2, 110), (2, 2, 310)])
+  expect classify(mixes.map(mix => mix / 1_000_000.0), 2) == [0, 0, 1, 1]
+}
+
 type Amount = Int where 0 <= it <= 6
 type FewClasses = Int where 1 <= it <= 9
 

@@ -62,6 +62,11 @@ test "labels get longer when the letters run out, and never repeat" {
   expect Set.of(labels).size == count and labels.all(label => label.size == length)
 }
 
+test "labels run from A to Z, and then from a to z" {
+  alphabet = List.filled_by(26, at => "{Char(u8(at) + 'A')}")
+  expect map_labels(52) == alphabet + alphabet.map(letter => letter.lower_ascii())
+}
+
 type Side = Int where 1 <= it <= 10
 type MinArea = Int where 1 <= it <= 12
 

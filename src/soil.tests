@@ -43,6 +43,22 @@ test "levels change gradually, and cover most of their range" {
   expect levels.any(level => level < 20.0) and levels.any(level => level > 40.0)
 }
 
+test "a layer's peaks are about its patch size apart, however long the field is" {
+  patch_size = each(10, 100, 1000)
+  long = Layer { ..layer, patch_size }
+  (width, height) = each((40 * patch_size, 1), (1, 40 * patch_size))
+  strip = Grid.of(width, height) else panic("too large")
+  levels = generate(strip, 1, Layers { ..alike, nitrogen: long }).map(mix => mix.nitrogen)
+  rises = List.filled_by(levels.size - 1, at => at).count(at => levels[at] < 30.0 <= levels[at + 1])
+  expect 20 <= rises <= 60
+}
+
+test "a mean of many cells counts them all" {
+  mixes = List.filled_by(20_001, at => Mix { nitrogen: F64(at), phosphorus: 1.0, potassium: 0.0 })
+  expect mean(mixes, List.filled_by(mixes.size, cell => Size(cell)))
+    == Mix { nitrogen: 10_000.0, phosphorus: 1.0, potassium: 0.0 }
+}
+
 test "a mean takes each nutrient apart, and only the listed cells" {
   mixes = [
     Mix { nitrogen: 1.0, phosphorus: 10.0, potassium: 100.0 },
@@ -55,6 +71,7 @@ test "a mean takes each nutrient apart, and only the listed cells" {
 
 test "a layer is read from its text" {
   expect Layer.read("10:50:20") == layer
+  expect Layer.read("0:1000000:1") == Layer { low: 0.0, high: 1_000_000.0, patch_size: 1 }
   expect Layer.read("2.5:2.5") == Layer { low: 2.5, high: 2.5, patch_size: 20 }
   expect Layer.read(
     each(

@@ -48,3 +48,6 @@ awk '
   /^[0-9]+\. Zone / { merges++ }
   END { exit !(total == 1000000 && !undersized && zones == after && merges == before - after && merges > 100000) }
 ' out || { echo "the large field's report doesn't add up"; exit 1; }
+
+# This is the checksum of the report that the first version printed for that field.
+[ "$(cksum < out)" = "2642582373 98177150" ] || { echo "the large field's report has changed"; exit 1; }

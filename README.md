@@ -64,15 +64,36 @@ speckled they are, and more classes take longer.
 For any field, any classes and any minimum area:
 - Every cell belongs to exactly one zone, and every zone is connected through shared cell edges.
   That holds before the first merge and after each one.
-- Merging ends, and every zone then reaches the minimum area, unless the whole field is smaller.
-- Only an undersized zone is merged away. It goes into the neighbor with which it shares the
-  longest border at that moment, and ties go to the lowest zone number.
+- The first zones are exactly the patches of each class, numbered in reading order.
+- Making and merging the zones always ends without a crash, given the memory. Every zone then
+  reaches the minimum area, unless the whole field is smaller.
+- Only an undersized zone is merged away: the smallest, or the lowest-numbered of those. It goes
+  into the neighbor with which it shares the longest border at that moment, and ties go to the
+  lowest zone number.
 - A zone that was large enough to begin with never loses a cell.
 - The zones' areas always add up to the field's, so merging never changes the total.
+- The log's merges, in order, are all that turns the first zones into the final ones. Each has the
+  areas and borders of its moment, and the reason that's worked out for it is true: there was no
+  other neighbor, or that one was the runner-up, or just those tied.
+- Each final zone is summed up once, with its area, its commonest class and a mean that's taken over
+  just its own cells.
+
+Of the command:
+- The report is made from the options that were read and nothing else, so the same options give the
+  same report.
+- It's written once, unless the options are refused or the program crashes. If that write fails, the
+  exit code is 1.
+
+These proofs stop at the values that the report is written from. They don't cover its text, whether
+the classes are good ones, or any arithmetic on nutrient levels.
 
 ## What's only tested
-- That the first zones are exactly the patches of each class, how they're numbered, and that the
-  smallest merges first. These are compared with a plain model of the rules.
-- That the printed map, areas, means and log describe those zones and merges. Reports are read back
-  and compared with the same model.
-- The layers, the grouping into classes, the options, and that a seed repeats its report.
+- The report's text: that the overview, the map, the table and the log's sentences show those
+  values. Drawn reports are read back and compared with a plain model of the rules.
+- The layers, and the sums behind a mean.
+- The grouping into classes and its limit of 100 rounds, which are compared with a plain k-means.
+- That a saved seed still gives its field after the program has been changed. The tests run the
+  example above, a few other seeds and a field of a million cells against their saved output.
+- Reading the options, their defaults, and exit codes 0, 2 and 102.
+- That the layers, the classes, the summaries and the report's text never crash. Their indexes and
+  whole-number sums are proved or else checked as the program runs, where a slip exits with 101.

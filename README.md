@@ -75,8 +75,8 @@ For any field, any classes and any minimum area:
 - The log's merges, in order, are all that turns the first zones into the final ones. Each has the
   areas and borders of its moment, and the reason that's worked out for it is true: there was no
   other neighbor, or that one was the runner-up, or just those tied.
-- Each final zone is summed up once, with its area, its commonest class and a mean that's taken over
-  just its own cells.
+- Each final zone is summed up once, with its area, its commonest class and its means. A mean is the
+  sum of that nutrient's levels in the zone's own cells, divided by its area.
 
 Of the command:
 - The report is made from the options that were read and nothing else, so the same options give the
@@ -85,12 +85,12 @@ Of the command:
   exit code is 1.
 
 These proofs stop at the values that the report is written from. They don't cover its text, whether
-the classes are good ones, or any arithmetic on nutrient levels.
+the classes are good ones, or how much a mean loses to rounding.
 
 ## What's only tested
 - The report's text: that the overview, the map, the table and the log's sentences show those
   values. Drawn reports are read back and compared with a plain model of the rules.
-- The layers, and the sums behind a mean.
+- The layers.
 - The grouping into classes and its limit of 100 rounds, which are compared with a plain k-means.
 - That a saved seed still gives its field after the program has been changed. The tests run the
   example above, a few other seeds and a field of a million cells against their saved output.

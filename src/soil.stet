@@ -91,8 +91,23 @@ fn Layer.level(self, noise: F64) -> F64 { @low + (@high - @low) * (noise + 1.0) 
 // Averages each nutrient over some of the cells.
 pub fn mean(mixes: [Mix], cells: [Size]) -> Mix {
   require not cells.is_empty()
+  claim identical(result, level_sums(mixes, cells) / F64(cells.size))
 
   var total = Mix.zero()
-  for cell in cells { total += mixes[cell] }
+  for at, cell in cells {
+    invariant identical(total, level_sums(mixes, cells[..at]))
+
+    total += mixes[cell]
+  }
+
   total / F64(cells.size)
+}
+
+// Each nutrient's levels in just these cells, added up.
+pub spec fn level_sums(mixes: [Mix], cells: [Size]) -> Mix {
+  Mix {
+    nitrogen: cells.sum(cell => mixes[cell].nitrogen),
+    phosphorus: cells.sum(cell => mixes[cell].phosphorus),
+    potassium: cells.sum(cell => mixes[cell].potassium),
+  }
 }

@@ -51,6 +51,7 @@ fn main() -> u8 {
   claim never uses Console except [cli.read, cli.report, io.write_stdout]
 
   // Every field that can be counted gets its report, and a report that's lost is never a success.
+  claim cli.read<Options> called
   claim after cli.read<Options>(_, _, _, _, _) returned options {
     Grid.of(options.width, options.height) is none or io.write_stdout called
   }

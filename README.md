@@ -56,9 +56,9 @@ The map shows each zone by its letter in the table, with a `|` where a row cross
 A layer's levels stay between LOW and HIGH, in mg/kg from 0 to 1,000,000. PATCH is about how many
 cells apart its peaks are, and is 20 if it's left out.
 
-It exits with 2 for a bad option, 1 if the report couldn't be written, and 102 if it's refused the
-memory that the field needs. A million cells take 3 to 8 seconds and 80 to 400 MB, depending on how
-speckled they are, and more classes take longer.
+It exits with 2 for a bad option, 1 if the report couldn't be written (101 if `--help` couldn't),
+and 102 if it's refused the memory that the field needs. A million cells in four classes take 2 to 8
+seconds and 80 to 500 MB, depending on how speckled they are. More classes take more of both.
 
 ## What's proved
 For any field, any classes and any minimum area:

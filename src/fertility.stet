@@ -3,7 +3,8 @@ import ./soil { Mix }
 
 pub type ClassCount = Int where it >= 1
 
-// On a large field, a few cells at the classes' edges can keep moving for hundreds of rounds.
+// A large field's classes can drift for hundreds of rounds, and fit it hardly any better for that.
+// Where they're stopped does decide many cells' classes, so another limit gives other maps.
 const max_rounds = 100
 
 // Returns each cell's class, from 0 for the poorest. There are fewer than `count` classes if the

@@ -1,49 +1,47 @@
 # Notes
 
 ## Open questions about the spec
-- **Which undersized zone merges first?** The spec doesn't say, and the order changes the map. The
-  smallest goes first, and of those that are equally small, the lowest-numbered.
-- **How are zones numbered?** Ties depend on it. They're numbered from 1 before any merge, by their
-  first cell in reading order. The neighbor keeps its number in a merge, and nothing is renumbered,
-  so the final numbers have gaps and match the log.
-- **Should a speckled field be allowed to snowball?** When most zones start as single cells, most
-  borders tie, and the spec's rule keeps feeding the lowest-numbered zone. With `--seed 16
-  --classes 8` and every PATCH at 2, one zone takes 563 of the 648 cells. The rule is followed as
-  written.
-- **What is a layer?** It's taken to be a lowest level, a highest level and a patch size, from which
-  the seed makes the values. No survey data is read.
-- **Should a nutrient that hardly varies count as much as the others?** It does, so the size of a
-  layer's range doesn't shape the zones. `--nitrogen 20:20.001` gives the same map as `0:1000000`,
-  and only `20:20` leaves nitrogen out. The alternative is a fixed scale or a weight for each
-  nutrient, which an agronomist would have to supply.
-- **Should the classes run until they settle?** They stop after 100 rounds, without saying so, and
-  most fields of 300 x 300 haven't settled by then. Running on can regroup over a third of the
-  cells. But where that was measured, the classes fit under 1% better and took up to seven times as
-  long, and it would change the maps of saved seeds.
-- **Does "machinery-sized" include a width?** It's taken to mean just the minimum area, so a zone
-  can have a strip that's one cell wide, as D and E do with the default options.
-- **Should neighboring zones of the same class be joined?** The spec only merges undersized zones,
-  so they stay apart. About one default field in 17 has such a pair.
-- **Should the field's size have a limit?** The spec gives none. A cell takes 65 bytes or more, so a
-  mistyped size can use up the machine's memory before the program is refused any.
+- **Does a line that only has a value in an ignored column have "no values"?** It's taken to have
+  one. So a line with just a sample's name is refused for its missing column, and isn't skipped.
+- **Is `3.0` a whole number?** As a column or a row it's refused, as it is for `--width`.
 
 ## Rules that must always hold
-1. Every cell belongs to exactly one zone.
+1. Every cell of the field belongs to exactly one zone. A cell that a survey doesn't list is outside
+   the field: it's in no zone, and counts toward no class, area, border or mean.
 2. Every zone is in one piece, joined by shared cell edges. Touching at a corner doesn't count.
-3. Every zone reaches the minimum area, unless the whole field is smaller than that.
+3. Every zone reaches the minimum area, unless the whole field is smaller than that. So a field in
+   several pieces is refused if any of them is under the minimum.
 4. Only an undersized zone is merged away. It goes into the neighbor with which it shares the
    longest border, and ties go to the lowest zone number.
 5. Merging never changes the total area.
-6. What's printed is what happened: the map, the areas and the means describe the same zones, and
-   the log has every merge with its real reason.
-7. The same options always give the same report.
+6. What's printed is what happened: the map, the areas, the means and the export describe the same
+   zones, and the log has every merge with its real reason.
+7. The same options and survey always give the same report and export, in whatever order the survey
+   lists its cells.
+8. A measured level is never changed, and a filled one never lies outside the range of those it came
+   from.
+9. A refusal exits with 2, says what's wrong, and prints nothing on standard output.
 
 ## Other rules
-- Classes come from k-means, with each nutrient rescaled to its range across the field, so the
-  three count equally. It starts from the field's mean, and adds the cell that's farthest from
-  every center until there are enough. It stops when no cell moves, or after 100 rounds.
-- Classes are ranked by the sum of their three rescaled means, and class 1 is the poorest.
+- Zones are numbered from 1 before any merge, by their first cell in reading order. The neighbor
+  keeps its number in a merge, and nothing is renumbered, so the final numbers have gaps.
+- The smallest undersized zone merges first, and of those that are equally small, the
+  lowest-numbered. The tie rule is followed even where it feeds one zone most of a speckled field.
+- Area is all that makes a zone large enough, so it can have a strip that's one cell wide.
+- Neighboring zones of one class stay apart if both are large enough.
+- Classes come from k-means, with each nutrient rescaled to its range across the field, so they
+  count equally however little one varies. It starts from the field's mean, and adds the cell that's
+  farthest from every center until there are enough. It stops when no cell moves, or after 100
+  rounds, without saying which.
+- Classes are ranked by the sum of their rescaled means, and class 1 is the poorest.
 - A field with too few different mixes gets fewer classes than were asked for. The report gives the
   number that it has.
 - A zone's class in the table is the commonest among its cells, or the poorest of those that tie.
 - The map's labels run from A to Z and then a to z. With more than 52 zones, they all get longer.
+- A synthetic field's size has no limit but the machine's memory.
+- A survey's header is its first line that has a value.
+- A survey's lines are counted from 1, with the header, blank lines and line breaks inside quotes.
+  A cell that's written over several lines is named by the first, unless a quote is at fault.
+- A level may have an exponent, as in `1.5E+02`, but no decimal comma or thousands separator.
+- A survey is read as UTF-8. Other bytes do no harm in a column that's ignored.
+- A survey of a million cells takes seconds, however many of them were measured.

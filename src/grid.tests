@@ -1,3 +1,5 @@
+import ./pictures { grid_of }
+
 fn grid(width: Length, height: Length) -> Grid { Grid.of(width, height) else panic("too large") }
 
 test "neighbors share an edge, and rows don't wrap around" {
@@ -18,4 +20,21 @@ test "fields that are one cell across" {
 test "a field whose cells can't be counted is refused" {
   expect Grid.of(1 << 40, 1 << 40) is none
   expect Grid.of(1 << 30, 1 << 30) is none
+}
+
+test "an outlined field reaches from the top left to its last row and column" {
+  field = grid_of([".....", "..xx.", ".x...", "....."])
+  expect (field.width, field.height, field.area) == (4, 3, 3)
+  expect field.place(2) == Place { row: 2, column: 1 }
+  expect field.cell_at(Place { row: 1, column: 3 }) == 1
+  expect field.cell_at(Place { row: 1, column: 1 }) is none
+}
+
+test "cells aren't neighbors across a pond, a corner or the end of a row" {
+  field = grid_of(["xxx", "x.x", ".xx"])
+  expect field.neighbors(1) == [0, 2]
+  expect field.neighbors(2) == [1, 4]
+  expect field.neighbors(3) == [0]
+  expect field.neighbors(4) == [2, 6]
+  expect field.neighbors(5) == [6]
 }

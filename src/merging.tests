@@ -1,7 +1,6 @@
 import random
-import ./grid { Grid }
 import ./model { ModelMerge, model_zones }
-import ./pictures { zoning_of }
+import ./pictures { picture_of, speckle_with_holes, zoning_of }
 
 // Returns each merge as the zone that went and the zone that took it.
 fn merges_of(rows: [Str], min_area: Int) -> List<(Size, Size)> {
@@ -36,9 +35,8 @@ test "a field that's smaller than the minimum ends as one zone" {
   expect merges_of(["a"], 5).is_empty()
 }
 
-fn expect_same_as_model(width: Size, class_of: [Size], min_area: Int) {
-  grid = Grid.of(width, class_of.size / width) else panic("too large")
-  var zoning = Zoning.of_classes(grid, class_of)
+fn expect_same_as_model(width: Size, squares: [Size?], min_area: Int) {
+  var zoning = zoning_of(picture_of(width, squares).map(row => row[..]))
   log = merge_undersized(edit zoning, min_area).map(merge => ModelMerge {
     zone: merge.zone,
     area: merge.area,
@@ -47,14 +45,14 @@ fn expect_same_as_model(width: Size, class_of: [Size], min_area: Int) {
     borders: merge.borders.map(border => (Int(border.neighbor), border.length)).sorted(),
   })
 
-  model = model_zones(width, class_of, min_area)
+  model = model_zones(width, squares, min_area)
   expect log == model.log
   expect zoning.zone_of == model.zone_of
 }
 
 test "every 3 by 3 field of two classes matches the model" {
   for pattern in 0..512 {
-    class_of = List.filled_by(9, cell => Size((pattern >> cell) & 1))
+    class_of = List.filled_by(9, cell => some(Size((pattern >> cell) & 1)))
     for min_area in 1..=10 { expect_same_as_model(3, class_of, min_area) }
   }
 }
@@ -72,7 +70,17 @@ test "speckled fields match the model" (
   var rng = random.new(seed)
   expect_same_as_model(
     width,
-    List.filled_by(width * height, _ => Size(rng.below(classes))),
+    List.filled_by(width * height, _ => some(Size(rng.below(classes)))),
     min_area,
   )
+}
+
+test "speckled fields with holes match the model" (
+  seed: u64,
+  width: Side,
+  height: Side,
+  min_area: u8,
+) {
+  var rng = random.new(seed)
+  expect_same_as_model(width, speckle_with_holes(edit rng, width * height, 3), min_area)
 }

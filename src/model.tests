@@ -4,15 +4,18 @@
 pub data ModelMerge { zone: Int, area: Int, into: Int, into_area: Int, borders: List<(Int, Int)> }
 pub data Model { zone_of: List<Int>, log: List<ModelMerge> }
 
-// Every pair of cells that share an edge, in both directions.
-fn edges(width: Int, height: Int) -> List<(Int, Int)> {
+// Every pair of cells that share an edge, in both directions. The squares that have no class are
+// outside the field, and the others are its cells.
+fn edges(width: Int, squares: [Size?]) -> List<(Int, Int)> {
+  inside =
+    List.filled_by(squares.size, square => square).filter(square => squares[square] is not none)
   var pairs = List<(Int, Int)>()
-  for row in 0..height {
-    for column in 0..width {
-      cell = row * width + column
-      if column + 1 < width { pairs.extend([(cell, cell + 1), (cell + 1, cell)]) }
-      if row + 1 < height { pairs.extend([(cell, cell + width), (cell + width, cell)]) }
+  for cell, square in inside {
+    if (square + 1) % width > 0 and inside.find(square + 1) is some(right) {
+      pairs.extend([(cell, right), (right, cell)])
     }
+
+    if inside.find(square + width) is some(below) { pairs.extend([(cell, below), (below, cell)]) }
   }
 
   pairs
@@ -33,11 +36,13 @@ fn first_zones(pairs: [(Int, Int)], class_of: [Size]) -> List<Int> {
   first_cell.map(cell => firsts.find(cell) else panic("every first cell is listed"))
 }
 
-pub fn model_zones(width: Int, class_of: [Size], min_area: Int) -> Model {
-  pairs = edges(width, class_of.size / width)
-  var zone_of = first_zones(pairs, class_of), log = List<ModelMerge>()
-  while zone_of.any(each => each != zone_of[0]) {
-    zone = zone_of.min_by(z => (zone_of.count(each => each == z), z)) else break
+pub fn model_zones(width: Int, squares: [Size?], min_area: Int) -> Model {
+  pairs = edges(width, squares)
+  var zone_of = first_zones(pairs, squares.filter_map(class => class)), log = List<ModelMerge>()
+  loop {
+    with_neighbor = pairs.filter(((a, b)) => zone_of[a] != zone_of[b]).map(((a, _)) => zone_of[a])
+    zone =
+      Set.of(with_neighbor).keys().min_by(z => (zone_of.count(each => each == z), z)) else break
     area = zone_of.count(each => each == zone)
     if area >= min_area { break }
 

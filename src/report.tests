@@ -141,7 +141,7 @@ fn expect_report_matches_model(seed: u64, width: Size, height: Size, min_area: I
       .map(section => section.lines().map(line => "{line}"))
     else panic("{text}")
 
-  model = model_zones(width, digits, min_area)
+  model = model_zones(width, digits.map(digit => some(digit)), min_area)
   zones = Set.of(model.zone_of).keys().sorted()
 
   aside = if digits.size < min_area {

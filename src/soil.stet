@@ -71,7 +71,8 @@ pub fn generate(grid: Grid, seed: u64, layers: Layers) -> List<Mix> {
 
   List.filled_by(grid.area, cell => {
     // This samples the middle of the cell, since the noise is the same for every seed at (0, 0).
-    (x, y) = (F64(grid.column(cell)) + 0.5, F64(grid.row(cell)) + 0.5)
+    place = grid.place(cell)
+    (x, y) = (F64(place.column) + 0.5, F64(place.row) + 0.5)
     Mix {
       nitrogen: layers.nitrogen.level(nitrogen.sample(x, y)),
       phosphorus: layers.phosphorus.level(phosphorus.sample(x, y)),

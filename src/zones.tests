@@ -25,3 +25,8 @@ test "a merge moves the cells, and the borders go with them" {
   expect zoning.area(0) == 0 and zoning.area(1) == 2
   expect zoning.borders(3) == Map.of_pairs<Size, Int>([(1, 2), (2, 1)])
 }
+
+test "a track splits a patch, and the field's edge is no border" {
+  expect zoning_of(["a.a", "a.a"]).zone_of == [0, 1, 0, 1]
+  expect zoning_of([".a.", "cb.", "..d"]).borders(2) == Map.of_pairs<Size, Int>([(0, 1), (1, 1)])
+}

@@ -8,6 +8,10 @@ pub type Length = Int where it >= 1
 pub data Place { row: Size, column: Size }
 pub Place is Ordered
 
+pub Place is Shown {
+  fn text(self) -> Text { "column {@column + 1}, row {@row + 1}" }
+}
+
 // Where a field's cells are, if it was given cell by cell.
 data Outline { places: List<Place>, cell_at: Map<Place, Size> }
 

@@ -38,7 +38,8 @@ spec fn Options.is_reported_by(self, text: [u8]) -> Bool {
   grid = Grid.of(@width, @height) else return false
   layers = Layers { nitrogen: @nitrogen, phosphorus: @phosphorus, potassium: @potassium }
   mixes = soil.generate(grid, @seed, layers)
-  text == report.render(plan.delineate(grid, mixes, @classes, @min_area)).bytes
+  plan.delineate(grid, mixes, @classes, @min_area) returns zoned
+    and text == report.render(zoned).bytes
 }
 
 fn main() -> u8 {
@@ -63,7 +64,12 @@ fn main() -> u8 {
     else return cli.report(cli.invalid("soil-zones", "--width times --height is too many cells"))
 
   mixes = soil.generate(grid, options.seed, options.layers())
-  text = report.render(plan.delineate(grid, mixes, options.classes, options.min_area))
+  zoned = plan.delineate(grid, mixes, options.classes, options.min_area) catch e {
+    io.print_error("soil-zones: {e}")
+    return 2
+  }
+
+  text = report.render(zoned)
   io.write_stdout(text) catch e {
     return io.report(1, "soil-zones: the output is incomplete: {e}")
   }

@@ -1,6 +1,6 @@
 // Takes a field from its cells' nutrients to its finished zones.
 import ./fertility { ClassCount }
-import ./grid { Grid }
+import ./grid { Grid, Place }
 import ./merging { Merge }
 import ./soil { Mix }
 import ./zones { Zoning }
@@ -25,16 +25,47 @@ pub type Plan {
       and merging.keeps_large_zones(@zoning, first, @min_area)
   }
 
+// A part of the field that shares no edge with the rest, and its first place in reading order.
+pub data Piece { first: Place, area: Size }
+
+// The field is in several pieces, and these are under the minimum area. They're in reading order.
+pub data SmallPieces { pieces: List<Piece>, min_area: Int }
+
+pub SmallPieces is Shown {
+  fn text(self) -> Text {
+    var text = "the field is in several pieces, and each needs at least {@min_area} cells:"
+    for piece in @pieces {
+      text += "\n  the piece at {piece.first} has {piece.area.with_noun("cell", "cells")}"
+    }
+
+    text
+  }
+}
+
 pub fn delineate(grid: Grid, take mixes: List<Mix>, classes: ClassCount, min_area: Int) -> Plan {
   require mixes.size == grid.area
-  claim result.zoning.grid == grid and result.min_area == min_area
-  claim identical(result.mixes, old mixes)
-  claim result.class_of == fertility.classify(old mixes, classes)
+  claim if succeeds { result.zoning.grid == grid and result.min_area == min_area }
+  claim if succeeds { identical(result.mixes, old mixes) }
+  claim if succeeds { result.class_of == fertility.classify(old mixes, classes) }
 
   class_of = fertility.classify(mixes, classes)
   var zoning = Zoning.of_classes(grid, class_of)
   merges = merging.merge_undersized(edit zoning, min_area)
+  pieces = small_pieces(zoning, min_area)
+  if not pieces.is_empty() { fail SmallPieces { pieces, min_area } }
   Plan { mixes, class_of, min_area, zoning, merges }
+}
+
+// A zone that merging has left undersized has no neighbor, so it's a whole piece of the field.
+fn small_pieces(zoning: Zoning, min_area: Int) -> List<Piece> {
+  var pieces = List<Piece>()
+  for cells in zoning.cells_of {
+    if cells.size < min(min_area, zoning.grid.area) and cells.min() is some(first) {
+      pieces.push(Piece { first: zoning.grid.place(first), area: cells.size })
+    }
+  }
+
+  pieces.sorted_by(piece => piece.first)
 }
 
 // `main_class` is the class that most of the zone's cells have, or the poorest of those that tie.

@@ -1,5 +1,6 @@
 // Writes a plan as text. Zones and classes are shown from 1.
 import unicode
+import ./grid { Place }
 import ./merging { Merge }
 import ./plan { Plan, Summary }
 import ./reasons
@@ -46,13 +47,18 @@ fn map_labels(count: Size) -> List<Text> {
 fn zone_map(plan: Plan, summaries: [Summary], labels: [Text]) -> Text {
   var position_of = Map<Int, Int>(), text = ""
   for position, summary in summaries { position_of[summary.zone] = position }
-  for row in plan.zoning.zone_of.chunks(plan.zoning.grid.width) {
-    for column, zone in row {
+  grid = plan.zoning.grid
+  outside = ".".repeat(labels[0].size)
+  for row in 0..grid.height {
+    var left: Int? = none
+    for column in 0..grid.width {
+      here = grid.cell_at(Place { row, column }).map(cell => plan.zoning.zone_of[cell])
       if column > 0 {
-        text += if row[column - 1] == zone { " " } else { "|" }
+        text += if left is not none and here is not none and left != here { "|" } else { " " }
       }
 
-      text += labels[position_of[zone]]
+      text += if here is some(zone) { labels[position_of[zone]][..] } else { outside[..] }
+      left = here
     }
 
     text += "\n"

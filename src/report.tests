@@ -1,6 +1,6 @@
 import random
 import ./model { ModelMerge, model_zones }
-import ./pictures { plan_of }
+import ./pictures { picture_of, plan_of, speckle_with_holes }
 
 test "a whole report" {
   expected = """
@@ -74,12 +74,28 @@ fn counted(count: Int, noun: Str) -> Text {
   if count == 1 { "1 {noun}" } else { "{count} {noun}s" }
 }
 
-// Each cell has its zone's label, with a `|` just where a row crosses into another zone.
-fn expected_map(zone_of: [Int], width: Size, label_of: Map<Int, Text>) -> List<Text> {
-  var rows: List<Text> = List.filled(zone_of.size / width, "")
-  for cell, zone in zone_of {
-    mark = if cell % width == 0 { "" } else if zone == zone_of[cell - 1] { " " } else { "|" }
-    rows[cell / width].add("{mark}{label_of[zone]}")
+// Each cell has its zone's label, with a `|` just where a row crosses into another zone. An outside
+// square has as many dots.
+fn expected_map(
+  squares: [Size?],
+  zone_of: [Int],
+  width: Size,
+  label_of: Map<Int, Text>,
+) -> List<Text> {
+  var rows: List<Text> = List.filled(squares.size / width, ""), cell = 0
+  for at, square in squares {
+    edit row = rows[at / width]
+    if square is none {
+      row.add((if at % width == 0 { "" } else { " " }) + ".".repeat(label_of[zone_of[0]].size))
+      continue
+    }
+
+    if at % width > 0 {
+      row.add(if squares[at - 1] is none or zone_of[cell] == zone_of[cell - 1] { " " } else { "|" })
+    }
+
+    row.add(label_of[zone_of[cell]])
+    cell += 1
   }
 
   rows
@@ -131,17 +147,20 @@ fn expected_log(merges: [ModelMerge], min_area: Int) -> List<Text> {
   })
 }
 
-// Reads the report back as a user would, and compares all of it with the model's zones.
 fn expect_report_matches_model(seed: u64, width: Size, height: Size, min_area: Int) {
   var rng = random.new(seed)
-  digits = List.filled_by(width * height, _ => Size(rng.below(5)))
-  rows = digits.chunks(width).map(row => row.map(digit => "{digit}").join(""))
-  text = render(plan_of(rows.map(row => row[..]), min_area))
+  expect_report_of(List.filled_by(width * height, _ => some(Size(rng.below(5)))), width, min_area)
+}
+
+// Reads the report back as a user would, and compares all of it with the model's zones.
+fn expect_report_of(squares: [Size?], width: Size, min_area: Int) {
+  (digits, height) = (squares.filter_map(digit => digit), squares.size / width)
+  text = render(plan_of(picture_of(width, squares).map(row => row[..]), min_area))
   [top, map, table, log] = text.split_text("\n\n")
       .map(section => section.lines().map(line => "{line}"))
     else panic("{text}")
 
-  model = model_zones(width, digits.map(digit => some(digit)), min_area)
+  model = model_zones(width, squares, min_area)
   zones = Set.of(model.zone_of).keys().sorted()
 
   aside = if digits.size < min_area {
@@ -168,7 +187,7 @@ fn expect_report_matches_model(seed: u64, width: Size, height: Size, min_area: I
   }
 
   expect Set.of(label_of.values()).size == zones.size
-  expect map[1..] == expected_map(model.zone_of, width, label_of)
+  expect map[1..] == expected_map(squares, model.zone_of, width, label_of)
   expect log[1..] == expected_log(model.log, min_area)
 }
 
@@ -187,4 +206,31 @@ test "a map with more zones than letters matches the model" {
 
 test "large speckled fields match the model, with every kind of reason" {
   expect_report_matches_model(each(1, 2, 3), 12, 11, each(2, 6, 20))
+}
+
+test "an outside cell is a dot, with no `|` beside it" {
+  expect render(plan_of(["....", ".19.", "1199", "1.99"], 1))
+    .contains("Zone map\n. . . .\n. A|B .\nA A|B B\nA . B B\n\n")
+}
+
+test "a field with holes matches the model, unless it has a small piece" (
+  seed: u64,
+  width: Side,
+  height: Side,
+  min_area: MinArea,
+) {
+  var rng = random.new(seed)
+
+  // plan.tests checks that just the right fields are refused.
+  expect_report_of(
+    speckle_with_holes(edit rng, width * height, 5),
+    width,
+    min_area,
+  ) catch plan.SmallPieces(_) {}
+}
+
+test "an outside cell gets more dots when the labels get longer" {
+  var rng = random.new(1)
+  expect_report_of(speckle_with_holes(edit rng, 15 * 15, 5), 15, 1)
+  expect render(plan_of(["19".repeat(27) + ".1"], 1)).contains("|BA|BB .. BC\n")
 }

@@ -3,6 +3,8 @@ import random
 import extra/perlin
 import ./grid { Grid, Length }
 
+pub type Nutrient = nitrogen | phosphorus | potassium
+
 // A level of each nutrient.
 pub data Mix { nitrogen: F64, phosphorus: F64, potassium: F64 }
 pub Mix is vector

@@ -10,8 +10,13 @@ pub type Source = synthetic | survey(measured: [Size; 3])
 
 // A nutrient that's blank throughout has a level of 0 in every cell. It doesn't vary, so it plays
 // no part in the classes, but that level must never be shown.
-pub fn Source.is_blank(self, nutrient: Nutrient) -> Bool {
+fn Source.is_blank(self, nutrient: Nutrient) -> Bool {
   self is :survey(measured) and measured[Int(nutrient)] == 0
+}
+
+// Writes one of a mix's levels to two decimals, unless that nutrient is blank throughout.
+pub fn Source.level_text(self, mix: Mix, nutrient: Nutrient) -> Text? {
+  if @is_blank(nutrient) { none } else { mix.level(nutrient).to_fixed(2) }
 }
 
 pub data Field { grid: Grid, mixes: List<Mix>, source: Source }

@@ -39,7 +39,7 @@ spec fn Options.is_reported_by(self, text: [u8]) -> Bool {
   layers = Layers { nitrogen: @nitrogen, phosphorus: @phosphorus, potassium: @potassium }
   mixes = soil.generate(grid, @seed, layers)
   plan.delineate(grid, mixes, @classes, @min_area) returns zoned
-    and text == report.render(zoned).bytes
+    and text == report.render(zoned, :synthetic).bytes
 }
 
 fn main() -> u8 {
@@ -69,7 +69,7 @@ fn main() -> u8 {
     return 2
   }
 
-  text = report.render(zoned)
+  text = report.render(zoned, :synthetic)
   io.write_stdout(text) catch e {
     return io.report(1, "soil-zones: the output is incomplete: {e}")
   }

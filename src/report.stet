@@ -1,17 +1,19 @@
 // Writes a plan as text. Zones and classes are shown from 1.
 import unicode
+import ./field { Source }
 import ./grid { Place }
 import ./merging { Merge }
 import ./plan { Plan, Summary }
 import ./reasons
+import ./soil { Nutrient }
 
-pub fn render(plan: Plan) -> Text {
+pub fn render(plan: Plan, source: Source) -> Text {
   summaries = plan.summaries()
   labels = map_labels(summaries.size)
   sections = [
-    overview(plan, summaries.size),
+    overview(plan, source, summaries.size),
     "Zone map\n" + zone_map(plan, summaries, labels),
-    "Zones (area in cells, mean nutrients in mg/kg)\n" + zone_table(summaries, labels),
+    "Zones (area in cells, mean nutrients in mg/kg)\n" + zone_table(summaries, labels, source),
     "Merges\n" + merge_log(plan),
   ]
 
@@ -20,10 +22,15 @@ pub fn render(plan: Plan) -> Text {
 
 fn cell_count(count: Int) -> Text { count.with_noun("cell", "cells") }
 
-fn overview(plan: Plan, zone_count: Size) -> Text {
+fn overview(plan: Plan, source: Source, zone_count: Size) -> Text {
   grid = plan.zoning.grid
   classes = Set.of(plan.class_of).size
   var text = "Field: {grid.width} x {grid.height}, {cell_count(grid.area)}\n"
+  if source is :survey(measured) {
+    counts = Nutrient.all.map(nutrient => "{nutrient.name} {measured[Int(nutrient)]}")
+    text += "Measured cells: {counts.join(", ")}\n"
+  }
+
   text += "Fertility classes: {classes} (class 1 is the poorest)\n"
   text += "Minimum zone area: {cell_count(plan.min_area)}"
   if grid.area < plan.min_area { text += " (the whole field is smaller, so it's one zone)" }
@@ -67,7 +74,7 @@ fn zone_map(plan: Plan, summaries: [Summary], labels: [Text]) -> Text {
   text
 }
 
-fn zone_table(summaries: [Summary], labels: [Text]) -> Text {
+fn zone_table(summaries: [Summary], labels: [Text], source: Source) -> Text {
   var rows: List<List<Text>> = [
     ["Map", "Zone", "Area", "Class", "Nitrogen", "Phosphorus", "Potassium"],
   ]
@@ -77,9 +84,9 @@ fn zone_table(summaries: [Summary], labels: [Text]) -> Text {
       "{summary.zone + 1}",
       "{summary.area}",
       "{summary.main_class + 1}",
-      summary.mean.nitrogen.to_fixed(2),
-      summary.mean.phosphorus.to_fixed(2),
-      summary.mean.potassium.to_fixed(2),
+      source.level_text(summary.mean, :nitrogen) else "-",
+      source.level_text(summary.mean, :phosphorus) else "-",
+      source.level_text(summary.mean, :potassium) else "-",
     ])
   }
 

@@ -2,6 +2,8 @@ import random
 import ./model { ModelMerge, model_zones }
 import ./pictures { picture_of, plan_of, speckle_with_holes }
 
+fn report_of(rows: [Str], min_area: Int) -> Text { render(plan_of(rows, min_area), :synthetic) }
+
 test "a whole report" {
   expected = """
     Field: 5 x 3, 15 cells
@@ -26,7 +28,7 @@ test "a whole report" {
 
     """
 
-  expect render(plan_of(["51199", "11179", "41199"], 3)) == expected
+  expect report_of(["51199", "11179", "41199"], 3) == expected
 }
 
 test "a tie names the zones that lost it, and no shorter border" {
@@ -49,9 +51,8 @@ test "the runner-up has the next longest border, and the lowest number of those 
 }
 
 test "a field that's smaller than the minimum says so" {
-  expect render(plan_of(["19"], 3))
-    .contains("3 cells (the whole field is smaller, so it's one zone)\n")
-  expect render(plan_of(["19"], 2)).contains("Minimum zone area: 2 cells\n")
+  expect report_of(["19"], 3).contains("3 cells (the whole field is smaller, so it's one zone)\n")
+  expect report_of(["19"], 2).contains("Minimum zone area: 2 cells\n")
 }
 
 test "a log with no merges" { expect merge_log(plan_of(["19"], 1)) == "None.\n" }
@@ -155,7 +156,7 @@ fn expect_report_matches_model(seed: u64, width: Size, height: Size, min_area: I
 // Reads the report back as a user would, and compares all of it with the model's zones.
 fn expect_report_of(squares: [Size?], width: Size, min_area: Int) {
   (digits, height) = (squares.filter_map(digit => digit), squares.size / width)
-  text = render(plan_of(picture_of(width, squares).map(row => row[..]), min_area))
+  text = report_of(picture_of(width, squares).map(row => row[..]), min_area)
   [top, map, table, log] = text.split_text("\n\n")
       .map(section => section.lines().map(line => "{line}"))
     else panic("{text}")
@@ -209,7 +210,7 @@ test "large speckled fields match the model, with every kind of reason" {
 }
 
 test "an outside cell is a dot, with no `|` beside it" {
-  expect render(plan_of(["....", ".19.", "1199", "1.99"], 1))
+  expect report_of(["....", ".19.", "1199", "1.99"], 1)
     .contains("Zone map\n. . . .\n. A|B .\nA A|B B\nA . B B\n\n")
 }
 
@@ -232,5 +233,17 @@ test "a field with holes matches the model, unless it has a small piece" (
 test "an outside cell gets more dots when the labels get longer" {
   var rng = random.new(1)
   expect_report_of(speckle_with_holes(edit rng, 15 * 15, 5), 15, 1)
-  expect render(plan_of(["19".repeat(27) + ".1"], 1)).contains("|BA|BB .. BC\n")
+  expect report_of(["19".repeat(27) + ".1"], 1).contains("|BA|BB .. BC\n")
+}
+
+test "a survey's report counts what was measured, and has no mean for a blank nutrient" {
+  (measured, counts, means) = each(
+    ([Size(0), 2, 1], "nitrogen 0, phosphorus 2, potassium 1", "    -       10.00      50.00"),
+    ([Size(1), 0, 2], "nitrogen 1, phosphorus 0, potassium 2", " 5.00           -      50.00"),
+    ([Size(2), 1, 0], "nitrogen 2, phosphorus 1, potassium 0", " 5.00       10.00          -"),
+  )
+
+  text = render(plan_of(["19"], 2), :survey(measured))
+  expect text.starts_with("Field: 2 x 1, 2 cells\nMeasured cells: {counts}\nFertility classes: ")
+  expect text.contains(" {means}\n")
 }

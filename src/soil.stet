@@ -11,6 +11,14 @@ pub Mix is vector
 
 pub fn Mix.zero() -> Mix { Mix { nitrogen: 0.0, phosphorus: 0.0, potassium: 0.0 } }
 
+pub fn Mix.level(self, nutrient: Nutrient) -> F64 {
+  match nutrient {
+    :nitrogen => @nitrogen
+    :phosphorus => @phosphorus
+    :potassium => @potassium
+  }
+}
+
 // Applies `f` to the two levels of each nutrient.
 pub fn Mix.combine(self, other: Mix, f: fn(F64, F64) -> F64) -> Mix {
   Mix {

@@ -1,75 +1,117 @@
-// The command: reads the options, makes a synthetic field and prints its plan.
+// The command: reads the options, makes a synthetic field or reads a survey, and prints its plan.
 import cli
 import io
 import ./fertility { ClassCount }
+import ./field { Field }
 import ./grid { Grid, Length }
 import ./plan
 import ./report
 import ./soil { Layer, Layers }
+import ./survey_file
 
 type MinArea = Int where it >= 1
 
-// Splits a synthetic field into management zones that a spreader can follow. A LAYER is
-// LOW:HIGH or LOW:HIGH:PATCH: a range in mg/kg, and about how many cells apart its peaks are.
+// Splits a surveyed or synthetic field into management zones that a spreader can follow. A survey
+// is CSV, with the header column,row,nitrogen,phosphorus,potassium. A LAYER is LOW:HIGH or
+// LOW:HIGH:PATCH: a range in mg/kg, and about how many cells apart its peaks are.
 data Options {
-  seed: u64 = 1,                                        // which field to make
-  width: Length = 36,                                   // the field's width in cells
-  height: Length = 18,                                  // the field's height in cells
-  nitrogen: Layer = Layer { low: 5.0, high: 45.0 },     // the nitrogen layer
-  phosphorus: Layer = Layer { low: 8.0, high: 60.0 },   // the phosphorus layer
-  potassium: Layer = Layer { low: 80.0, high: 300.0 },  // the potassium layer
-  classes: ClassCount = 4,                              // the number of fertility classes
-  min_area: MinArea = 25,                               // the minimum zone area in cells
+  survey: cli.File?,        // read the field from this soil survey
+  seed: u64?,               // which field to make (1 by default)
+  width: Length?,           // the field's width in cells (36 by default)
+  height: Length?,          // the field's height in cells (18 by default)
+  nitrogen: Layer?,         // the nitrogen layer (5:45:20 by default)
+  phosphorus: Layer?,       // the phosphorus layer (8:60:20 by default)
+  potassium: Layer?,        // the potassium layer (80:300:20 by default)
+  classes: ClassCount = 4,  // the number of fertility classes
+  min_area: MinArea = 25,   // the minimum zone area in cells
 }
+  where survey is none or seed is none, "--seed can't be used with --survey",
+    survey is none or width is none, "--width can't be used with --survey",
+    survey is none or height is none, "--height can't be used with --survey",
+    survey is none or nitrogen is none, "--nitrogen can't be used with --survey",
+    survey is none or phosphorus is none, "--phosphorus can't be used with --survey",
+    survey is none or potassium is none, "--potassium can't be used with --survey"
 
 Options is cli.Cli {
+  survey as "--survey FILE",
   nitrogen as "--nitrogen LAYER",
   phosphorus as "--phosphorus LAYER",
   potassium as "--potassium LAYER"
 }
 
-fn Options.layers(self) -> Layers {
-  Layers { nitrogen: @nitrogen, phosphorus: @phosphorus, potassium: @potassium }
+// Returns none if there are too many cells to count.
+fn Options.grid(self) -> Grid? { Grid.of(@width else 36, @height else 18) }
+
+fn Options.synthetic_field(self, grid: Grid) -> Field {
+  layers = Layers {
+    nitrogen: @nitrogen else Layer { low: 5.0, high: 45.0 },
+    phosphorus: @phosphorus else Layer { low: 8.0, high: 60.0 },
+    potassium: @potassium else Layer { low: 80.0, high: 300.0 },
+  }
+
+  Field.synthetic(grid, @seed else 1, layers)
 }
 
-// The report for some options. A claim can only call code that always gives the same answer, so
-// this depends on nothing else.
-spec fn Options.is_reported_by(self, text: [u8]) -> Bool {
-  grid = Grid.of(@width, @height) else return false
-  layers = Layers { nitrogen: @nitrogen, phosphorus: @phosphorus, potassium: @potassium }
-  mixes = soil.generate(grid, @seed, layers)
-  plan.delineate(grid, mixes, @classes, @min_area) returns zoned
-    and text == report.render(zoned, :synthetic).bytes
+fn Options.output(self, take field: Field) -> Text {
+  Field { grid, mixes, source } = take field
+  report.render(plan.delineate(grid, mixes, @classes, @min_area), source)
+}
+
+// The output for some options, and the survey that they name. A claim can only call code that
+// always gives the same answer, so this depends on nothing else.
+spec fn Options.is_synthetic_output(self, text: [u8]) -> Bool {
+  @grid() is some(grid) and @output(@synthetic_field(grid)) returns output and text == output.bytes
+}
+
+spec fn Options.is_survey_output(self, file: [u8], text: [u8]) -> Bool {
+  survey_file.read(file) returns cells
+    and Field.surveyed(cells) is some(field)
+    and @output(field) returns output
+    and text == output.bytes
+}
+
+fn refuse(reason: Str) -> u8 {
+  io.print_error("soil-zones: {reason}")
+  2
 }
 
 fn main() -> u8 {
-  // What's printed is the report for the options that were given, and it's printed once.
+  // What's printed is the output for the options that were given, and it's printed once.
   claim before io.write_stdout(text) {
-    any cli.read<Options>(_, _, _, _, _) returned options { options.is_reported_by(text) }
+    any cli.read<Options>(_, _, _, _, _) returned options {
+      if options.survey is none {
+        options.is_synthetic_output(text)
+      } else {
+        any io.read(_, _) returned file { options.is_survey_output(file, text) }
+      }
+    }
   }
 
   claim io.write_stdout.calls.size <= 1
   claim never uses Console except [cli.read, cli.report, io.write_stdout]
 
-  // Every field that can be counted gets its report, and a report that's lost is never a success.
+  // Every synthetic field that can be counted gets its output. A survey gets it or is refused, and
+  // output that's lost is never a success.
   claim cli.read<Options> called
   claim after cli.read<Options>(_, _, _, _, _) returned options {
-    Grid.of(options.width, options.height) is none or io.write_stdout called
+    options.survey is not none or options.grid() is none or io.write_stdout called
   }
 
+  claim io.read never called or io.write_stdout called or result == 2
   claim if io.write_stdout failed _ { result == 1 }
 
   options = cli.read<Options>("soil-zones") catch e { return cli.report(e) }
-  grid = Grid.of(options.width, options.height)
-    else return cli.report(cli.invalid("soil-zones", "--width times --height is too many cells"))
-
-  mixes = soil.generate(grid, options.seed, options.layers())
-  zoned = plan.delineate(grid, mixes, options.classes, options.min_area) catch e {
-    io.print_error("soil-zones: {e}")
-    return 2
+  field = if options.survey is some(name) {
+    file = io.read(name.path()) catch e { return refuse("can't read the survey: {e}") }
+    cells = survey_file.read(file) catch e { return refuse("{e}") }
+    Field.surveyed(cells) else return refuse("the survey has no measured level")
+  } else {
+    grid = options.grid()
+      else return cli.report(cli.invalid("soil-zones", "--width times --height is too many cells"))
+    options.synthetic_field(grid)
   }
 
-  text = report.render(zoned, :synthetic)
+  text = options.output(field) catch e { return refuse("{e}") }
   io.write_stdout(text) catch e {
     return io.report(1, "soil-zones: the output is incomplete: {e}")
   }

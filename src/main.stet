@@ -1,6 +1,7 @@
 // The command: reads the options, makes a synthetic field or reads a survey, and prints its plan.
 import cli
 import io
+import ./export
 import ./fertility { ClassCount }
 import ./field { Field }
 import ./grid { Grid, Length }
@@ -24,6 +25,7 @@ data Options {
   potassium: Layer?,        // the potassium layer (80:300:20 by default)
   classes: ClassCount = 4,  // the number of fertility classes
   min_area: MinArea = 25,   // the minimum zone area in cells
+  csv: Bool,                // print each cell's zone and levels as CSV, in place of the report
 }
   where survey is none or seed is none, "--seed can't be used with --survey",
     survey is none or width is none, "--width can't be used with --survey",
@@ -54,7 +56,8 @@ fn Options.synthetic_field(self, grid: Grid) -> Field {
 
 fn Options.output(self, take field: Field) -> Text {
   Field { grid, mixes, source } = take field
-  report.render(plan.delineate(grid, mixes, @classes, @min_area), source)
+  zoned = plan.delineate(grid, mixes, @classes, @min_area)
+  if @csv { export.render(zoned, source) } else { report.render(zoned, source) }
 }
 
 // The output for some options, and the survey that they name. A claim can only call code that

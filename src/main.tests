@@ -1,4 +1,5 @@
 // These tests run the real main on a simulated machine.
+import random
 import server/scenarios { CommandResult, run_command, start_command, write_file }
 
 fn with_tool(scene: fn()) { scenarios.run(main, autostart: false, scene) }
@@ -279,4 +280,60 @@ test "a synthetic field's option is refused with a survey, even at its default" 
     "{option} {value}",
     refusal("{option} can't be used with --survey (see --help)"),
   )
+}
+
+test "a survey with blanks is exported, in whatever order it lists its cells" with scenarios {
+  cells = """
+    1,1,10,20,100 2,1,,, 3,1,16,, 4,1,,, 5,1,43,50,
+    1,2,,, 2,2,,, 3,2,,, 4,2,,, 5,2,,,
+    1,3,12,, 2,3,,, 3,3,29,, 4,3,,,
+    1,4,,, 2,4,,, 3,4,37,,240
+    """
+
+  expected = """
+    column,row,zone,class,nitrogen,phosphorus,potassium
+    1,1,1,1,10.00,20.00,100.00
+    2,1,1,1,14.25,23.00,112.73
+    3,1,1,1,16.00,35.00,143.08
+    4,1,2,2,28.52,47.00,166.32
+    5,1,2,2,43.00,50.00,177.24
+    1,2,1,1,12.92,21.67,115.56
+    2,2,1,1,16.75,25.00,140.00
+    3,2,2,2,23.60,35.00,177.78
+    4,2,2,2,30.24,45.00,193.33
+    5,2,2,2,37.13,48.33,195.20
+    1,3,1,1,12.00,25.00,162.22
+    2,3,2,2,22.31,28.33,200.00
+    3,3,2,2,29.00,35.00,224.44
+    4,3,2,2,31.21,41.67,221.33
+    1,4,2,2,18.04,27.94,196.92
+    2,4,2,2,27.32,30.71,227.27
+    3,4,2,2,37.00,35.00,240.00
+
+    """
+
+  var shuffled = cells.words().list(), rng = random.new(1)
+  rng.shuffle(edit shuffled)
+  file = each(survey_of(cells), survey_of(shuffled.join(" ")))
+  expect_survey(file, "--classes 2 --min-area 3 --csv", CommandResult { stdout: expected })
+}
+
+test "a synthetic field is exported" with scenarios {
+  expected = """
+    column,row,zone,class,nitrogen,phosphorus,potassium
+    1,1,3,1,20.92,29.09,163.14
+    2,1,3,1,10.28,28.05,162.12
+    3,1,3,1,36.17,26.94,160.08
+    4,1,3,1,19.74,27.14,158.77
+    1,2,3,1,34.15,25.96,157.38
+    2,2,3,1,35.78,26.14,155.93
+    3,2,3,1,34.42,26.04,155.15
+    4,2,3,1,38.98,26.45,154.79
+
+    """
+
+  options = "--seed 3 --width 4 --height 2 --nitrogen 5:45:3 --classes 3 --min-area 3 --csv"
+  with_tool(() => {
+    expect run_command(options) == CommandResult { stdout: expected }
+  })
 }

@@ -23,20 +23,28 @@ pub fn filled(grid: Grid, measured: [Level?]) -> List<F64> {
   levels
 }
 
-// Blanks that are close together have much the same nearest samples. So this halves the blanks
-// again and again, and each time drops the samples that are too far from all of them.
-fn fill(edit levels: List<F64>, blanks: [Blank], samples: [Sample]) {
-  if blanks.is_empty() { return }
+// Halving this few costs more time than it saves. The levels don't depend on it.
+const few_blanks = 8
 
-  block = Block.around(blanks)
-  near = within_reach(samples, block)
-  if block.first == block.last {
-    for blank in blanks { levels[blank.cell] = weighted_mean(near, blank.place) }
+// Blanks that are close together have much the same nearest samples. So this halves the blanks
+// again and again, and each time drops the samples that four others beat for all of them.
+fn fill(edit levels: List<F64>, blanks: [Blank], samples: [Sample]) {
+  if blanks.size <= few_blanks {
+    for blank in blanks {
+      levels[blank.cell] = weighted_mean(nearest(samples, blank.place), blank.place)
+    }
+
     return
   }
 
-  fill(edit levels, blanks.filter(blank => block.has_in_first_half(blank.place)), near)
-  fill(edit levels, blanks.filter(blank => not block.has_in_first_half(blank.place)), near)
+  block = Block.around(blanks)
+  near = nearest(samples, block.middle())
+
+  // `near` has four samples or more, or else all of them. None beats itself, so then none is
+  // dropped.
+  kept = samples.filter(sample => not near.all(rival => block.prefers(rival.place, sample.place)))
+  fill(edit levels, blanks.filter(blank => block.has_in_first_half(blank.place)), kept)
+  fill(edit levels, blanks.filter(blank => not block.has_in_first_half(blank.place)), kept)
 }
 
 // A rectangle of places, from its top left one to its bottom right one.
@@ -62,26 +70,31 @@ fn Block.has_in_first_half(self, place: Place) -> Bool {
   }
 }
 
-// The squared distance from a place to the nearest part of the block.
-fn Block.least_distance(self, place: Place) -> Int {
-  rows = max(max(@first.row - place.row, place.row - @last.row), 0)
-  columns = max(max(@first.column - place.column, place.column - @last.column), 0)
+fn Block.middle(self) -> Place {
+  Place { row: (@first.row + @last.row) / 2, column: (@first.column + @last.column) / 2 }
+}
+
+// Every place in the block is nearer to `rival` than to `other`. It's enough to try the corner that
+// favors `other` most.
+fn Block.prefers(self, rival: Place, other: Place) -> Bool {
+  corner = Place {
+    row: if other.row > rival.row { @last.row } else { @first.row },
+    column: if other.column > rival.column { @last.column } else { @first.column },
+  }
+
+  squared_distance(rival, corner) < squared_distance(other, corner)
+}
+
+fn squared_distance(a: Place, b: Place) -> Int {
+  (rows, columns) = (a.row - b.row, a.column - b.column)
   rows * rows + columns * columns
 }
 
-// The squared distance from a place to the farthest part of the block.
-fn Block.greatest_distance(self, place: Place) -> Int {
-  rows = max(place.row - @first.row, @last.row - place.row)
-  columns = max(place.column - @first.column, @last.column - place.column)
-  rows * rows + columns * columns
-}
-
-// Leaves out the samples that are farther from every place in the block than four others are. For a
-// block of one place, that leaves just its four nearest, and any others as near as the fourth.
-fn within_reach(samples: [Sample], block: Block) -> List<Sample> {
+// Returns the four nearest samples and any others as near as the fourth, or all if there are fewer.
+fn nearest(samples: [Sample], place: Place) -> List<Sample> {
   var shortest = [Int.max_value(); 4]
   for sample in samples {
-    distance = block.greatest_distance(sample.place)
+    distance = squared_distance(sample.place, place)
     shortest = [
       min(shortest[0], distance),
       min(shortest[1], max(shortest[0], distance)),
@@ -90,15 +103,14 @@ fn within_reach(samples: [Sample], block: Block) -> List<Sample> {
     ]
   }
 
-  samples.filter(sample => block.least_distance(sample.place) <= shortest[3])
+  samples.filter(sample => squared_distance(sample.place, place) <= shortest[3])
 }
 
 // Weights each sample by 1 / distance squared.
 fn weighted_mean(samples: [Sample], place: Place) -> F64 {
   var total = 0.0, weights = 0.0, low: F64 = samples[0].level, high: F64 = samples[0].level
   for sample in samples {
-    (rows, columns) = (sample.place.row - place.row, sample.place.column - place.column)
-    weight = 1.0 / F64(rows * rows + columns * columns)
+    weight = 1.0 / F64(squared_distance(sample.place, place))
     total += weight * sample.level
     weights += weight
     low = min(low, sample.level)

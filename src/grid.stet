@@ -23,7 +23,11 @@ pub type Grid {
   outline: Outline?,
 }
   claim match @outline {
-    some(outline) => outline.places.size == @area and is_index(outline.cell_at, outline.places)
+    some(outline) => {
+      outline.places.size == @area
+        and is_index(outline.cell_at, outline.places)
+        and every place in outline.places { place.row < @height and place.column < @width }
+    }
     none => @area == @width * @height
   }
 
@@ -48,9 +52,19 @@ pub fn Grid.of(width: Length, height: Length) -> Grid? {
 pub fn Grid.outlined(take places: List<Place>) -> Grid {
   require not places.is_empty()
   require every at in 1..places.size { places[at - 1] < places[at] }
+  claim result.area == (old places).size
+  claim every cell, place in old places { result.place(cell) == place }
+  claim any place in old places { place.column + 1 == result.width }
+  claim any place in old places { place.row + 1 == result.height }
 
   var cell_at = Map<Place, Size>(), width: Length = 1, height: Length = 1
   for cell, place in places {
+    invariant is_index(cell_at, places[..cell])
+    invariant every each in places[..cell] { each.row < height and each.column < width }
+    invariant cell == 0 or every each in places[..cell] { each <= places[cell - 1] }
+    invariant width == 1 or any each in places[..cell] { each.column + 1 == width }
+    invariant height == 1 or any each in places[..cell] { each.row + 1 == height }
+
     cell_at[place] = cell
     width = max(width, place.column + 1)
     height = max(height, place.row + 1)
@@ -64,16 +78,24 @@ pub spec fn Grid.is_rectangle(self) -> Bool { @outline is none }
 
 pub fn Grid.place(self, cell: Size) -> Place {
   require cell < @area
+  claim result.row < @height and result.column < @width
 
   if @outline is some(outline) { return outline.places[cell] }
   Place { row: cell / @width, column: cell % @width }
 }
 
 // Returns none for a place that's outside the field.
-pub fn Grid.cell_at(self, place: Place) -> Size? {
+pub fn Grid.cell_at(self, row: Int, column: Int) -> Size? {
+  claim every cell in 0..@area {
+    (result == cell) == (@place(cell).row == row and @place(cell).column == column)
+  }
+
+  claim if result is some(cell) { cell < @area }
+
+  place = Place { row: try Size.of(row), column: try Size.of(column) }
   if @outline is some(outline) { return outline.cell_at.get(place) }
-  if place.row >= @height or place.column >= @width { return none }
-  place.row * @width + place.column
+  if row >= @height or column >= @width { return none }
+  row * @width + column
 }
 
 // Two cells of the field share an edge if one is a single step from the other, along a row or a
@@ -92,15 +114,9 @@ pub fn Grid.neighbors(self, cell: Size) -> List<Size> {
 
   Place { row, column } = @place(cell)
   var cells = List<Size>()
-  if row > 0 and @cell_at(Place { row: row - 1, column }) is some(above) { cells.push(above) }
-  if column > 0 and @cell_at(Place { row, column: column - 1 }) is some(left) { cells.push(left) }
-  if column + 1 < @width and @cell_at(Place { row, column: column + 1 }) is some(right) {
-    cells.push(right)
-  }
-
-  if row + 1 < @height and @cell_at(Place { row: row + 1, column }) is some(below) {
-    cells.push(below)
-  }
-
+  if @cell_at(row - 1, column) is some(above) { cells.push(above) }
+  if @cell_at(row, column - 1) is some(left) { cells.push(left) }
+  if @cell_at(row, column + 1) is some(right) { cells.push(right) }
+  if @cell_at(row + 1, column) is some(below) { cells.push(below) }
   cells
 }

@@ -26,8 +26,8 @@ test "an outlined field reaches from the top left to its last row and column" {
   field = grid_of([".....", "..xx.", ".x...", "....."])
   expect (field.width, field.height, field.area) == (4, 3, 3)
   expect field.place(2) == Place { row: 2, column: 1 }
-  expect field.cell_at(Place { row: 1, column: 3 }) == 1
-  expect field.cell_at(Place { row: 1, column: 1 }) is none
+  expect field.cell_at(1, 3) == 1
+  expect field.cell_at(1, 1) is none
 }
 
 test "cells aren't neighbors across a pond, a corner or the end of a row" {

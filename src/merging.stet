@@ -15,11 +15,15 @@ pub spec fn is_rightful_neighbor(zoning: Zoning, zone: Size, into: Size) -> Bool
   }
 }
 
-// No zone that's left is smaller than `zone`, and none with a lower number is as small.
+// No zone that's left is smaller than `zone`, and none with a lower number is as small, except one
+// that's a whole piece of the field and so can't be merged.
 pub spec fn is_smallest(zoning: Zoning, zone: Size) -> Bool {
   zone < zoning.cells_of.size and every other, cells in zoning.cells_of {
     area = zoning.cells_of[zone].size
-    cells.is_empty() or area < cells.size or (area == cells.size and zone <= other)
+    cells.is_empty()
+      or zones.stands_alone(zoning.grid, cells)
+      or area < cells.size
+      or (area == cells.size and zone <= other)
   }
 }
 
@@ -48,7 +52,7 @@ pub spec fn Merge.is_step(self, before: Zoning, after: Zoning, min_area: Int) ->
 
 // The log's merges, and nothing else, turn `first` into `last`.
 pub spec fn leads_to(log: [Merge], first: Zoning, last: Zoning, min_area: Int) -> Bool {
-  merge = log.last() else return last == first
+  merge = log.last() else return identical(last, first)
   any before: Zoning {
     leads_to(log[..log.size - 1], first, before, min_area) and merge.is_step(before, last, min_area)
   }
@@ -87,18 +91,18 @@ data Waiting { area: Size, zone: Size }
 
 fn goes_first(a: Waiting, b: Waiting) -> Bool { (a.area, a.zone) < (b.area, b.zone) }
 
-// Merges until no zone is undersized, and returns the merges in order.
+// Merges until no undersized zone has a neighbor, and returns the merges in order.
 //
 // The smallest zone goes first. So a cell that moves ends up in a zone at least twice as large,
 // and no cell moves more than log2(area) times.
 pub fn merge_undersized(edit zoning: Zoning, min_area: Int) -> List<Merge> {
-  claim zoning.grid == old zoning.grid
+  claim identical(zoning.grid, old zoning.grid)
   claim terminates
   claim never panics
 
-  // Every zone that's left reaches the minimum area, or else is the whole of a smaller field.
+  // Every zone that's left reaches the minimum area, or else is the whole of a smaller piece.
   claim every cells in zoning.cells_of {
-    cells.is_empty() or cells.size >= min(min_area, zoning.grid.area)
+    cells.is_empty() or cells.size >= min_area or zones.stands_alone(zoning.grid, cells)
   }
 
   // Only an undersized zone is merged away, and only into the neighbor that the rule names.
@@ -137,9 +141,10 @@ pub fn merge_undersized(edit zoning: Zoning, min_area: Int) -> List<Merge> {
 
     // A zone that has grown since was queued again, if it was still undersized.
     if zoning.area(next.zone) != next.area { continue }
-    proof zones.alone_is_whole_field(zoning, next.zone)
+    proof zones.alone_is_whole_piece(zoning, next.zone)
     merge = plan_merge(zoning, next.zone) else continue
     into = merge.chosen.neighbor
+    prove is_smallest(zoning, next.zone)
     zoning.merge(next.zone, into)
     log.push(merge)
     area = zoning.area(into)
@@ -152,5 +157,8 @@ pub fn merge_undersized(edit zoning: Zoning, min_area: Int) -> List<Merge> {
 spec fn is_settled_or_waiting(zoning: Zoning, zone: Size, min_area: Int, queue: [Waiting]) -> Bool {
   if zone >= zoning.cells_of.size { return true }
   area = zoning.cells_of[zone].size
-  area == 0 or area >= min_area or area == zoning.grid.area or queue.has(Waiting { area, zone })
+  area == 0
+    or area >= min_area
+    or zones.stands_alone(zoning.grid, zoning.cells_of[zone])
+    or queue.has(Waiting { area, zone })
 }

@@ -44,22 +44,88 @@ pub SmallPieces is Shown {
 
 pub fn delineate(grid: Grid, take mixes: List<Mix>, classes: ClassCount, min_area: Int) -> Plan {
   require mixes.size == grid.area
-  claim if succeeds { result.zoning.grid == grid and result.min_area == min_area }
+  claim if succeeds {
+    identical(result.zoning.grid, grid) and result.min_area == min_area
+  }
+
   claim if succeeds { identical(result.mixes, old mixes) }
   claim if succeeds { result.class_of == fertility.classify(old mixes, classes) }
+
+  // A field is only refused for a piece that really is too small, so a rectangle never is.
+  claim if fails {
+    any cells: List<Size> { is_small_piece(grid, cells, min_area) }
+  }
+
+  claim if grid.is_rectangle() { succeeds }
 
   class_of = fertility.classify(mixes, classes)
   var zoning = Zoning.of_classes(grid, class_of)
   merges = merging.merge_undersized(edit zoning, min_area)
+  prove every zone, cells in zoning.cells_of {
+    if grid.is_rectangle() { cells.is_empty() or cells.size >= min(min_area, grid.area) }
+  } by {
+    zones.piece_is_whole_rectangle(zoning, zone)
+  }
+
   pieces = small_pieces(zoning, min_area)
+  prove if pieces.first() is some(piece) {
+    any cells in zoning.cells_of {
+      is_small_piece(zoning.grid, cells, min_area) and piece.describes(zoning.grid, cells)
+    }
+  }
+
   if not pieces.is_empty() { fail SmallPieces { pieces, min_area } }
   Plan { mixes, class_of, min_area, zoning, merges }
 }
 
+// These cells are one whole piece of the field, which is under the minimum and isn't the only one.
+pub spec fn is_small_piece(grid: Grid, cells: [Size], min_area: Int) -> Bool {
+  0 < cells.size < min(min_area, grid.area)
+    and (every cell in cells { cell < grid.area and cells.count_of(cell) == 1 })
+    and zones.is_connected(grid, cells)
+    and zones.stands_alone(grid, cells)
+}
+
+// The piece has the area of these cells, and the place of the first.
+spec fn Piece.describes(self, grid: Grid, cells: [Size]) -> Bool {
+  @area == cells.size
+    and cells.min() is some(first)
+    and first < grid.area
+    and @first == grid.place(first)
+}
+
 // A zone that merging has left undersized has no neighbor, so it's a whole piece of the field.
 fn small_pieces(zoning: Zoning, min_area: Int) -> List<Piece> {
+  proved require every cells in zoning.cells_of {
+    cells.is_empty() or cells.size >= min_area or zones.stands_alone(zoning.grid, cells)
+  }
+
+  claim every piece in result {
+    any cells in zoning.cells_of {
+      is_small_piece(zoning.grid, cells, min_area) and piece.describes(zoning.grid, cells)
+    }
+  }
+
+  claim every cells in zoning.cells_of {
+    if 0 < cells.size < min(min_area, zoning.grid.area) {
+      any piece in result { piece.describes(zoning.grid, cells) }
+    }
+  }
+
   var pieces = List<Piece>()
-  for cells in zoning.cells_of {
+  for zone, cells in zoning.cells_of {
+    invariant every piece in pieces {
+      any each in zoning.cells_of {
+        is_small_piece(zoning.grid, each, min_area) and piece.describes(zoning.grid, each)
+      }
+    }
+
+    invariant every each in zoning.cells_of[..zone] {
+      if 0 < each.size < min(min_area, zoning.grid.area) {
+        any piece in pieces { piece.describes(zoning.grid, each) }
+      }
+    }
+
     if cells.size < min(min_area, zoning.grid.area) and cells.min() is some(first) {
       pieces.push(Piece { first: zoning.grid.place(first), area: cells.size })
     }

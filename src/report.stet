@@ -1,7 +1,6 @@
 // Writes a plan as text. Zones and classes are shown from 1.
 import unicode
 import ./field { Source }
-import ./grid { Place }
 import ./merging { Merge }
 import ./plan { Plan, Summary }
 import ./reasons
@@ -59,7 +58,7 @@ fn zone_map(plan: Plan, summaries: [Summary], labels: [Text]) -> Text {
   for row in 0..grid.height {
     var left: Int? = none
     for column in 0..grid.width {
-      here = grid.cell_at(Place { row, column }).map(cell => plan.zoning.zone_of[cell])
+      here = grid.cell_at(row, column).map(cell => plan.zoning.zone_of[cell])
       if column > 0 {
         text += if left is not none and here is not none and left != here { "|" } else { " " }
       }

@@ -44,6 +44,16 @@ pub spec fn touches_rest(grid: Grid, part: Set<Size>, cells: [Size]) -> Bool {
   }
 }
 
+// No cell of the field shares an edge with these, except each other. If they're connected, they're
+// one whole piece of the field.
+pub spec fn stands_alone(grid: Grid, cells: [Size]) -> Bool {
+  every cell in cells {
+    every other: Size {
+      if grid.share_edge(cell, other) { cells.has(other) }
+    }
+  }
+}
+
 // Each zone is one whole patch of a class. Zones are connected, so it's enough that a zone has
 // cells, that they're all of one class, and that it takes in every cell of that class beside it.
 pub spec fn Zoning.is_patches_of(self, class_of: [Size]) -> Bool {
@@ -80,7 +90,7 @@ pub fn Zoning.of_classes(grid: Grid, class_of: [Size]) -> Zoning {
   require class_of.size == grid.area
   claim terminates
   claim never panics
-  claim result.grid == grid
+  claim identical(result.grid, grid)
   claim result.is_patches_of(class_of)
   claim is_in_reading_order(result.zone_of)
 
@@ -229,7 +239,7 @@ pub fn Zoning.borders(self, zone: Size) -> Map<Size, Int> {
 
 // These are the zones of `before`, except that all of `zone`'s cells are now in `into`.
 pub spec fn Zoning.is_merged_from(self, before: Zoning, zone: Size, into: Size) -> Bool {
-  @grid == before.grid
+  identical(@grid, before.grid)
     and @cells_of.size == before.cells_of.size
     and every cell, was in before.zone_of {
       @zone_of.get(cell) == if was == zone { into } else { was }

@@ -1,11 +1,11 @@
 // The lemmas behind the claims in zones.stet.
 part of zones
 
-// A zone that has cells and no neighbor covers the whole field.
-pub proof fn alone_is_whole_field(zoning: Zoning, zone: Size) {
+// A zone that has no neighbor is a whole piece of the field.
+pub proof fn alone_is_whole_piece(zoning: Zoning, zone: Size) {
   require zone < zoning.cells_of.size
   claim if every other: Size { zoning.border_length(zone, other) == 0 } {
-    zoning.cells_of[zone].is_empty() or zoning.cells_of[zone].size == zoning.grid.area
+    stands_alone(zoning.grid, zoning.cells_of[zone])
   }
 
   if every other: Size { zoning.border_length(zone, other) == 0 } {
@@ -16,6 +16,22 @@ pub proof fn alone_is_whole_field(zoning: Zoning, zone: Size) {
     } by {
       prove zoning.border_length(zone, zoning.zone_of[b]) == 0
       prove zoning.zone_of[b] == zone or zoning.edges_to(a, zoning.zone_of[b]) == 0
+    }
+  }
+}
+
+// A rectangle has only one piece.
+pub proof fn piece_is_whole_rectangle(zoning: Zoning, zone: Size) {
+  require zone < zoning.cells_of.size
+  claim if zoning.grid.is_rectangle() and stands_alone(zoning.grid, zoning.cells_of[zone]) {
+    zoning.cells_of[zone].is_empty() or zoning.cells_of[zone].size == zoning.grid.area
+  }
+
+  if zoning.grid.is_rectangle() and stands_alone(zoning.grid, zoning.cells_of[zone]) {
+    prove every a in 0..zoning.grid.area {
+      (zoning.zone_of[a] == zone) == zoning.cells_of[zone].has(a)
+    } by {
+      prove zoning.cells_of[zone].count_of(a) == Int(zoning.zone_of[a] == zone)
     }
 
     prove every cell in 0..zoning.grid.area {
@@ -38,7 +54,7 @@ pub proof fn alone_is_whole_field(zoning: Zoning, zone: Size) {
 
 // Walks from a cell to the field's first one, left along its row and then up.
 proof fn reaches_first_cell(zoning: Zoning, zone: Size, cell: Size) {
-  require cell < zoning.grid.area
+  require cell < zoning.grid.area and zoning.grid.is_rectangle()
   require every a: Size {
     every b: Size {
       if zoning.grid.share_edge(a, b) { (zoning.zone_of[a] == zone) == (zoning.zone_of[b] == zone) }
@@ -50,6 +66,7 @@ proof fn reaches_first_cell(zoning: Zoning, zone: Size, cell: Size) {
 
   if cell > 0 {
     earlier = if cell % zoning.grid.width > 0 { cell - 1 } else { cell - zoning.grid.width }
+    prove zoning.grid.share_edge(cell, earlier)
     reaches_first_cell(zoning, zone, earlier)
   }
 }

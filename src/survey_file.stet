@@ -4,7 +4,7 @@ import unicode
 import ./grid { Place }
 import ./soil { Level, Nutrient }
 
-const max_side = 2000
+pub const max_side = 2000
 
 // What the lab found in one cell, in the order of `Nutrient.all`. A blank is none.
 pub type Readings = [Level?; 3]

@@ -1,7 +1,7 @@
 // A field that's ready to be zoned, from a seed or from a survey.
 import ./blanks
 import ./grid { Grid, Place }
-import ./soil { Layers, Mix, Nutrient }
+import ./soil { Layers, Level, Mix, Nutrient }
 import ./survey_file { Readings }
 
 // Where the levels came from. A survey has the number of cells in which each nutrient was measured,
@@ -25,10 +25,76 @@ pub fn Field.synthetic(grid: Grid, seed: u64, layers: Layers) -> Field {
   Field { grid, mixes: soil.generate(grid, seed, layers), source: :synthetic }
 }
 
+// The field has each place as a cell, in the same order, and no others. Each nutrient's levels are
+// filled from its own readings, or else are blank throughout.
+spec fn Field.is_made_from(self, places: [Place], readings: [Readings]) -> Bool {
+  @grid.area == places.size
+    and @mixes.size == places.size
+    and (every cell, place in places { @grid.place(cell) == place })
+    and @source is :survey(measured)
+    and is_layer(@mixes.map(mix => mix.nitrogen), measured[0], @grid, entries_of(readings, 0))
+    and is_layer(@mixes.map(mix => mix.phosphorus), measured[1], @grid, entries_of(readings, 1))
+    and is_layer(@mixes.map(mix => mix.potassium), measured[2], @grid, entries_of(readings, 2))
+}
+
+spec fn entries_of(readings: [Readings], at: Int) -> [Level?] {
+  readings.map(levels => if 0 <= at < 3 { levels[at] } else { none })
+}
+
+spec fn is_layer(levels: [F64], measured: Int, grid: Grid, entries: [Level?]) -> Bool {
+  measured == entries.count(entry => entry is not none)
+    and if measured == 0 {
+      every level in levels { level == 0.0 }
+    } else {
+      blanks.is_filled(levels, grid, entries)
+    }
+}
+
 // Returns none if no level was measured.
 pub fn Field.surveyed(cells: Map<Place, Readings>) -> Field? {
+  claim if result is some(field) {
+    places = cells.keys().sorted()
+    field.is_made_from(places, places.map(place => cells[place]))
+  }
+
+  claim identical(
+    result,
+    Field.of_readings(cells.keys().sorted(), cells.keys().sorted().map(place => cells[place])),
+  )
+  claim (result is none) == every _, levels in cells {
+    every level in levels { level is none }
+  }
+
   places = cells.keys().sorted()
-  readings = places.map(place => cells[place])
+  Field.of_readings(places, places.map(place => cells[place]))
+}
+
+// The order of a survey's cells never changes its field.
+pub proof fn order_is_ignored(a: Map<Place, Readings>, b: Map<Place, Readings>) {
+  require every place: Place { identical(a.get(place), b.get(place)) }
+  claim if Field.surveyed(a) returns first and Field.surveyed(b) returns second {
+    identical(first, second)
+  }
+
+  maps_go_by_entries()
+  prove every place: Place { a.has(place) == b.has(place) }
+  prove every place in a.keys().sorted() { b.keys().sorted().has(place) }
+  prove every place in b.keys().sorted() { a.keys().sorted().has(place) }
+
+  same_members_sorted(a.keys().sorted(), b.keys().sorted(), (x, y) => x < y)
+  prove identical(
+    a.keys().sorted().map(place => a[place]),
+    b.keys().sorted().map(place => b[place]),
+  )
+}
+
+fn Field.of_readings(places: [Place], readings: [Readings]) -> Field? {
+  require places.size == readings.size
+  claim if result is some(field) { field.is_made_from(places, readings) }
+  claim (result is none) == every levels in readings {
+    every level in levels { level is none }
+  }
+
   if readings.all(levels => levels.all(level => level is none)) { return none }
 
   grid = Grid.outlined(places)
@@ -41,6 +107,9 @@ pub fn Field.surveyed(cells: Map<Place, Readings>) -> Field? {
     potassium: potassium.levels[cell],
   })
 
+  prove identical(mixes.map(mix => mix.nitrogen), nitrogen.levels)
+  prove identical(mixes.map(mix => mix.phosphorus), phosphorus.levels)
+  prove identical(mixes.map(mix => mix.potassium), potassium.levels)
   Field {
     grid,
     mixes,
@@ -52,7 +121,12 @@ pub fn Field.surveyed(cells: Map<Place, Readings>) -> Field? {
 data SurveyLayer { levels: List<F64>, measured: Size }
 
 fn survey_layer(grid: Grid, readings: [Readings], nutrient: Nutrient) -> SurveyLayer {
+  require readings.size == grid.area
+  claim result.levels.size == grid.area
+  claim is_layer(result.levels, result.measured, grid, entries_of(readings, Int(nutrient)))
+
   entries = readings.map(levels => levels[Int(nutrient)])
+  prove identical(entries, entries_of(readings, Int(nutrient)))
   measured = entries.count(entry => entry is not none)
   levels = if measured == 0 { List.filled(grid.area, 0.0) } else { blanks.filled(grid, entries) }
   SurveyLayer { levels, measured }

@@ -155,6 +155,14 @@ fn fill_patch(
         if class_of[other] == class_of[start] { zone_of[other] == zone }
       }
 
+      // An earlier zone can't have a neighbor of this class, or it would have taken this cell too.
+      prove class_of[neighbor] != class_of[start] or (old zone_of)[neighbor] == unassigned by {
+        prove cells.count_of(cell) > 0
+        prove (old zone_of)[cell] == unassigned and class_of[cell] == class_of[start]
+        prove neighbors.has(neighbor)
+        prove grid.share_edge(neighbor, cell)
+      }
+
       if zone_of[neighbor] == unassigned and class_of[neighbor] == class_of[start] {
         proof joined_is_connected(grid, cells, [neighbor], cell, neighbor)
         zone_of[neighbor] = zone

@@ -63,14 +63,30 @@ fn Options.output(self, take field: Field) -> Text {
 // The output for some options, and the survey that they name. A claim can only call code that
 // always gives the same answer, so this depends on nothing else.
 spec fn Options.is_synthetic_output(self, text: [u8]) -> Bool {
-  @grid() is some(grid) and @output(@synthetic_field(grid)) returns output and text == output.bytes
+  grid = Grid.of(@width else 36, @height else 18) else return false
+  layers = Layers {
+    nitrogen: @nitrogen else Layer { low: 5.0, high: 45.0 },
+    phosphorus: @phosphorus else Layer { low: 8.0, high: 60.0 },
+    potassium: @potassium else Layer { low: 80.0, high: 300.0 },
+  }
+
+  mixes = soil.generate(grid, @seed else 1, layers)
+  @is_output_of(Field { grid, mixes, source: :synthetic }, text)
 }
 
 spec fn Options.is_survey_output(self, file: [u8], text: [u8]) -> Bool {
   survey_file.read(file) returns cells
     and Field.surveyed(cells) is some(field)
-    and @output(field) returns output
-    and text == output.bytes
+    and @is_output_of(field, text)
+}
+
+spec fn Options.is_output_of(self, field: Field, text: [u8]) -> Bool {
+  plan.delineate(field.grid, field.mixes, @classes, @min_area) returns zoned
+    and if @csv {
+      text == export.render(zoned, field.source).bytes
+    } else {
+      text == report.render(zoned, field.source).bytes
+    }
 }
 
 fn refuse(reason: Str) -> u8 {
@@ -97,11 +113,16 @@ fn main() -> u8 {
   // output that's lost is never a success.
   claim cli.read<Options> called
   claim after cli.read<Options>(_, _, _, _, _) returned options {
-    options.survey is not none or options.grid() is none or io.write_stdout called
+    options.survey is not none
+      or Grid.of(options.width else 36, options.height else 18) is none
+      or io.write_stdout called
   }
 
   claim io.read never called or io.write_stdout called or result == 2
   claim if io.write_stdout failed _ { result == 1 }
+
+  // A refusal prints nothing.
+  claim io.write_stdout never called or result != 2
 
   options = cli.read<Options>("soil-zones") catch e { return cli.report(e) }
   field = if options.survey is some(name) {

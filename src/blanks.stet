@@ -126,16 +126,7 @@ fn fill(edit levels: List<F64>, blanks: [Blank], samples: [Sample]) {
   }
 
   if blanks.size <= few_blanks {
-    for at, blank in blanks {
-      invariant levels.size == old levels.size
-      invariant every each in blanks[..at] {
-        is_mean_of(levels[each.cell], sources(samples, each.place), each.place)
-      }
-
-      invariant every cell, was in old levels {
-        identical(levels[cell], was) or any each in blanks { each.cell == cell }
-      }
-
+    for blank in blanks {
       levels[blank.cell] = weighted_mean(nearest(samples, blank.place), blank.place)
     }
 
@@ -159,9 +150,7 @@ fn Block.around(blanks: [Blank]) -> Block {
   claim every blank in blanks { result.has(blank.place) }
 
   var first = blanks[0].place, last = blanks[0].place
-  for at, blank in blanks {
-    invariant every each in blanks[..at] { Block { first, last }.has(each.place) }
-
+  for blank in blanks {
     Place { row, column } = blank.place
     first = Place { row: min(first.row, row), column: min(first.column, column) }
     last = Place { row: max(last.row, row), column: max(last.column, column) }
@@ -195,9 +184,6 @@ fn Block.candidates(self, samples: [Sample]) -> List<Sample> {
   middle = @middle()
   near = nearest(samples, middle)
   kept = samples.filter(sample => not near.all(rival => @prefers(rival.place, sample.place)))
-  prove every sample in samples {
-    near.all(rival => @prefers(rival.place, sample.place)) == is_beaten(sample, near, self)
-  }
 
   proof filter_same(
     samples,
@@ -245,7 +231,7 @@ fn nearest(samples: [Sample], place: Spot) -> List<Sample> {
 
   var shortest = [Int.max_value(); 4]
   for at, sample in samples {
-    invariant shortest[0] <= shortest[1] <= shortest[2] <= shortest[3]
+    // These are the four shortest distances so far, in order.
     invariant is_ranked(shortest[0], 1, samples[..at], place)
     invariant is_ranked(shortest[1], 2, samples[..at], place)
     invariant is_ranked(shortest[2], 3, samples[..at], place)

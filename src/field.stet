@@ -76,9 +76,6 @@ pub proof fn order_is_ignored(a: Map<Place, Readings>, b: Map<Place, Readings>) 
     identical(first, second)
   }
 
-  maps_go_by_entries()
-  prove every place: Place { a.has(place) == b.has(place) }
-  prove every place in a.keys().sorted() { b.keys().sorted().has(place) }
   prove every place in b.keys().sorted() { a.keys().sorted().has(place) }
 
   same_members_sorted(a.keys().sorted(), b.keys().sorted(), (x, y) => x < y)
@@ -107,6 +104,7 @@ fn Field.of_readings(places: [Place], readings: [Readings]) -> Field? {
     potassium: potassium.levels[cell],
   })
 
+  // Each nutrient's levels can be read back from the mixes.
   prove identical(mixes.map(mix => mix.nitrogen), nitrogen.levels)
   prove identical(mixes.map(mix => mix.phosphorus), phosphorus.levels)
   prove identical(mixes.map(mix => mix.potassium), potassium.levels)
@@ -126,7 +124,6 @@ fn survey_layer(grid: Grid, readings: [Readings], nutrient: Nutrient) -> SurveyL
   claim is_layer(result.levels, result.measured, grid, entries_of(readings, Int(nutrient)))
 
   entries = readings.map(levels => levels[Int(nutrient)])
-  prove identical(entries, entries_of(readings, Int(nutrient)))
   measured = entries.count(entry => entry is not none)
   levels = if measured == 0 { List.filled(grid.area, 0.0) } else { blanks.filled(grid, entries) }
   SurveyLayer { levels, measured }

@@ -60,7 +60,6 @@ pub fn Grid.outlined(take places: List<Place>) -> Grid {
   var cell_at = Map<Place, Size>(), width: Length = 1, height: Length = 1
   for cell, place in places {
     invariant is_index(cell_at, places[..cell])
-    invariant every each in places[..cell] { each.row < height and each.column < width }
     invariant cell == 0 or every each in places[..cell] { each <= places[cell - 1] }
     invariant width == 1 or any each in places[..cell] { each.column + 1 == width }
     invariant height == 1 or any each in places[..cell] { each.row + 1 == height }

@@ -68,12 +68,6 @@ pub fn delineate(grid: Grid, take mixes: List<Mix>, classes: ClassCount, min_are
   }
 
   pieces = small_pieces(zoning, min_area)
-  prove if pieces.first() is some(piece) {
-    any cells in zoning.cells_of {
-      is_small_piece(zoning.grid, cells, min_area) and piece.describes(zoning.grid, cells)
-    }
-  }
-
   if not pieces.is_empty() { fail SmallPieces { pieces, min_area } }
   Plan { mixes, class_of, min_area, zoning, merges }
 }
@@ -113,16 +107,10 @@ fn small_pieces(zoning: Zoning, min_area: Int) -> List<Piece> {
   }
 
   var pieces = List<Piece>()
-  for zone, cells in zoning.cells_of {
+  for cells in zoning.cells_of {
     invariant every piece in pieces {
       any each in zoning.cells_of {
         is_small_piece(zoning.grid, each, min_area) and piece.describes(zoning.grid, each)
-      }
-    }
-
-    invariant every each in zoning.cells_of[..zone] {
-      if 0 < each.size < min(min_area, zoning.grid.area) {
-        any piece in pieces { piece.describes(zoning.grid, each) }
       }
     }
 

@@ -8,12 +8,6 @@ spec fn is_ranked(remoteness: Int, rank: Int, samples: [Sample], place: Place) -
   }
 }
 
-proof fn count_grows(samples: [Sample], place: Place, near: Int, far: Int) {
-  claim if near <= far {
-    nearer_count(samples, place, near) <= nearer_count(samples, place, far)
-  }
-}
-
 // The sources are the samples that are no farther than the fourth.
 proof fn fourth_gives_sources(samples: [Sample], place: Spot, fourth: Int) {
   require is_ranked(fourth, 4, samples, place), Int.min_value() <= fourth <= Int.max_value()
@@ -26,12 +20,9 @@ proof fn fourth_gives_sources(samples: [Sample], place: Spot, fourth: Int) {
   prove every sample in samples {
     (nearer_count(samples, place, sample.remoteness(place)) < 4)
       == (sample.remoteness(place) <= fourth)
-  } by {
-    prove 0 <= sample.remoteness(place) <= 2 * max_side * max_side
   }
 
   prove fourth == Int.max_value() or nearer_count(samples, place, fourth + 1) >= 4
-  prove every sample in samples { sample.remoteness(place) <= 2 * max_side * max_side }
 }
 
 spec fn Block.surely_prefers(self, rival: Place, other: Place) -> Bool {
@@ -46,21 +37,6 @@ proof fn corner_speaks_for_block(block: Block, rival: Sample, other: Sample, pla
   require block.has(place)
   claim if block.surely_prefers(rival.place, other.place) {
     rival.remoteness(place) < other.remoteness(place)
-  }
-
-  lead_is_least_at_end(block.first.row, block.last.row, place.row, rival.place.row, other.place.row)
-  lead_is_least_at_end(
-    block.first.column, block.last.column, place.column, rival.place.column, other.place.column,
-  )
-}
-
-// Along one side of a block, the rival's lead is least at the end that's toward the other.
-proof fn lead_is_least_at_end(first: Int, last: Int, at: Int, rival: Int, other: Int) {
-  require first <= at <= last
-  claim {
-    end = if other > rival { last } else { first }
-    (other - end) * (other - end) - (rival - end) * (rival - end)
-      <= (other - at) * (other - at) - (rival - at) * (rival - at)
   }
 }
 
@@ -142,11 +118,6 @@ proof fn filter_keeps_sources(samples: [Sample], place: Place, keeps: fn(Sample)
   }
 
   filter_twice(samples, keeps, sample => nearer_count(kept, place, sample.remoteness(place)) < 4)
-  filter_same(
-    samples,
-    sample => nearer_count(kept, place, sample.remoteness(place)) < 4,
-    sample => nearer_count(samples, place, sample.remoteness(place)) < 4,
-  )
 }
 
 proof fn filter_twice(samples: [Sample], wide: fn(Sample) -> Bool, narrow: fn(Sample) -> Bool) {
@@ -173,14 +144,7 @@ proof fn filter_keeps_four(
 
   if remoteness > 0 and nearer_count(samples, place, remoteness - 1) >= 4 {
     filter_keeps_four(samples, place, keeps, remoteness - 1)
-    count_grows(samples, place, remoteness - 1, remoteness)
-    count_grows(samples.filter(keeps), place, remoteness - 1, remoteness)
   } else {
-    prove every sample in samples { keeps(sample) or sample.remoteness(place) >= remoteness } by {
-      prove sample.remoteness(place) >= 0
-      count_grows(samples, place, sample.remoteness(place), remoteness - 1)
-    }
-
-    filter_twice(samples, keeps, sample => sample.remoteness(place) < remoteness)
+    prove every sample in samples { keeps(sample) or sample.remoteness(place) >= remoteness }
   }
 }

@@ -44,4 +44,5 @@
   A cell that's written over several lines is named by the first, unless a quote is at fault.
 - A level may have an exponent, as in `1.5E+02`, but no decimal comma or thousands separator.
 - A survey is read as UTF-8. Other bytes do no harm in a column that's ignored.
-- A survey of a million cells takes seconds, however many of them were measured.
+- A survey's values are separated by commas, and a quote or a CR out of place makes a line malformed.
+- If several options clash with `--survey`, just the first in `--help`'s order is named.

@@ -1,8 +1,9 @@
 # Soil management zone delineator
 
-Makes a synthetic field from a seed, groups its cells into fertility classes by their nitrogen,
-phosphorus and potassium, and merges undersized zones until a spreader can follow every one. It
-prints a zone map, each zone's area and mean nutrients, and a log of every merge with its reason.
+Reads a field from its soil survey, or makes a synthetic one from a seed. It groups the cells into
+fertility classes by their nitrogen, phosphorus and potassium, and merges undersized zones until a
+spreader can follow every one. It prints a zone map, each zone's area and mean nutrients, and a log
+of every merge with its reason, or else exports the cells as CSV.
 
 ## Running it
 Build it with `stet build`, and then:
@@ -45,6 +46,7 @@ The map shows each zone by its letter in the table, with a `|` where a row cross
 
 | Option | Default | Meaning |
 |-|-|-|
+| `--survey` | | A CSV file to read the field from, in place of the next six options |
 | `--seed` | 1 | Which field to make |
 | `--width`, `--height` | 36, 18 | The field's size in cells |
 | `--nitrogen` | 5:45:20 | A layer, as `LOW:HIGH` or `LOW:HIGH:PATCH` |
@@ -52,24 +54,90 @@ The map shows each zone by its letter in the table, with a `|` where a row cross
 | `--potassium` | 80:300:20 | The same |
 | `--classes` | 4 | The number of fertility classes |
 | `--min-area` | 25 | The minimum zone area in cells |
+| `--csv` | | Print the export in place of the report |
 
 A layer's levels stay between LOW and HIGH, in mg/kg from 0 to 1,000,000. PATCH is about how many
 cells apart its peaks are, and is 20 if it's left out.
 
-It exits with 2 for a bad option, 1 if the report couldn't be written (101 if `--help` couldn't),
-and 102 if it's refused the memory that the field needs. A million cells in four classes take 2 to 8
-seconds and 80 to 500 MB, depending on how speckled they are. More classes take more of both.
+It exits with 2 for a bad option or a refused survey, 1 if the output couldn't be written (101 if
+`--help` couldn't), and 102 if it's refused the memory that the field needs. A million cells in four
+classes take 2 to 12 seconds and 80 to 500 MB, depending on how speckled they are. More classes take
+more of both. The largest survey, of four million cells, can take a minute and over 1 GB.
+
+## Surveys
+```
+$ cat field.csv
+column,row,nitrogen,phosphorus,potassium
+1,1,10,12,
+2,1,,,
+3,1,,,
+4,1,40,52,
+1,2,,,
+3,2,,,
+4,2,,48,
+$ tmp/main --survey field.csv --classes 2 --min-area 3
+Field: 4 x 2, 7 cells
+Measured cells: nitrogen 2, phosphorus 3, potassium 0
+Fertility classes: 2 (class 1 is the poorest)
+Minimum zone area: 3 cells
+Zones: 2 before merging, 2 after
+
+Zone map
+A A|B B
+A . B B
+
+Zones (area in cells, mean nutrients in mg/kg)
+Map  Zone  Area  Class  Nitrogen  Phosphorus  Potassium
+A       1     3      1     12.91       18.16          -
+B       2     4      2     35.68       47.52          -
+
+Merges
+None.
+$ tmp/main --survey field.csv --classes 2 --min-area 3 --csv
+column,row,zone,class,nitrogen,phosphorus,potassium
+1,1,1,1,10.00,12.00,
+2,1,1,1,16.00,23.86,
+3,1,2,2,34.00,45.14,
+4,1,2,2,40.00,52.00,
+1,2,1,1,12.73,18.61,
+3,2,2,2,31.43,44.94,
+4,2,2,2,37.27,48.00,
+```
+
+**The file** is CSV as a spreadsheet saves it, with any quotes, CR LF or byte order mark. The header
+names those five columns once each, in any order and letter case. Other columns, lines with no
+values, and spaces around a name or value are ignored. Each line is one cell. Its column and row are
+whole numbers from 1 to 2000, counted from the top left, and a level is from 0 to 1000000, or blank.
+Cells that aren't listed are outside the field, and the map shows them as dots.
+
+**A blank** is filled from the four nearest cells where that nutrient was measured, plus any others
+as near as the fourth, or from all if there are fewer. It gets their mean, weighted by 1 / distance
+squared, in a straight line even across outside cells. A nutrient that's blank throughout plays no
+part in the classes. Its means show as `-`, and it stays blank in the export.
+
+**A field in several pieces** is classed as a whole. It's refused if any piece is under the minimum
+area, and the message gives each such piece's area and first cell.
+
+**Also refused** are a file that can't be read, a bad header, a survey with no measured level, and
+`--survey` beside `--seed`, `--width`, `--height` or a layer. So is the first line that's malformed,
+has too many or too few values, has a bad value or repeats a cell.
+
+**The export** works for synthetic fields too. It has a line for each cell in reading order, with
+its zone's number and class as in the table, and its own levels.
 
 ## What's proved
 For any field, any classes and any minimum area:
 - Every cell belongs to exactly one zone, and every zone is connected through shared cell edges.
-  That holds before the first merge and after each one.
+  That holds before the first merge and after each one. A place outside the field isn't a cell, so
+  it's in no zone, area, border or mean.
 - The first zones are exactly the patches of each class, numbered in reading order.
 - Making and merging the zones always ends without a crash, given the memory. Every zone then
-  reaches the minimum area, unless the whole field is smaller.
-- Only an undersized zone is merged away: the smallest, or the lowest-numbered of those. It goes
-  into the neighbor with which it shares the longest border at that moment, and ties go to the
-  lowest zone number.
+  reaches the minimum area, or is the whole of a smaller piece of the field.
+- If that leaves an undersized piece that isn't the whole field, the field is refused. That's checked
+  on every run. It's never refused otherwise, so a synthetic field never is.
+- Only an undersized zone is merged away: the smallest that has a neighbor, or the lowest-numbered
+  of those. It goes into the neighbor with which it shares the longest border at that moment, and
+  ties go to the lowest zone number.
 - A zone that was large enough to begin with never loses a cell.
 - The zones' areas always add up to the field's, so merging never changes the total.
 - The log's merges, in order, are all that turns the first zones into the final ones. Each has the
@@ -78,22 +146,35 @@ For any field, any classes and any minimum area:
 - Each final zone is summed up once, with its area, its commonest class and its means. A mean is the
   sum of that nutrient's levels in the zone's own cells, divided by its area.
 
-Of the command:
-- The report is made from the options that were read and nothing else, so the same options give the
-  same report.
-- It's written once, unless the options are refused or the program crashes. If that write fails, the
-  exit code is 1.
+For any cells that have been read from a survey:
+- The field has just those cells, and their order doesn't change it.
+- A measured level is never changed, and the counts of measured cells are right.
+- A blank is the weighted mean of just the samples that the rule names, and is never outside their
+  range. Where rounding would take the mean outside it, the level is kept within it.
 
-These proofs stop at the values that the report is written from. They don't cover its text, whether
-the classes are good ones, or how much a mean loses to rounding.
+Of the command:
+- The report or the export is made from the options and the survey that were read and nothing else,
+  so the same ones give the same output.
+- It's written once, unless the options or the survey are refused or the program crashes. If that
+  write fails, the exit code is 1. A refused survey exits with 2, and nothing is written.
+
+These proofs start from the cells that were read, and stop at the values that the output is written
+from. They don't cover its text, whether the classes are good ones, or how much a mean loses to
+rounding.
 
 ## What's only tested
 - The report's text: that the overview, the map, the table and the log's sentences show those
   values. Drawn reports are read back and compared with a plain model of the rules.
+- The export's text, and that of a refusal.
+- Reading a survey's CSV: which lines are refused, by what number, and that their order doesn't
+  change the cells that are read.
+- That a blank nutrient plays no part in the classes.
+- Speed. Surveys of one to four million cells go through the built program, with a time limit.
 - The layers.
 - The grouping into classes and its limit of 100 rounds, which are compared with a plain k-means.
 - That a saved seed still gives its field after the program has been changed. The tests run the
-  example above, a few other seeds and a field of a million cells against their saved output.
+  examples above, a few other seeds and a field of a million cells against their saved output.
 - Reading the options, their defaults, and exit codes 0, 2 and 102.
-- That the layers, the classes, the summaries and the report's text never crash. Their indexes and
-  whole-number sums are proved or else checked as the program runs, where a slip exits with 101.
+- That reading a survey, filling its blanks, the layers, the classes, the summaries and the output's
+  text never crash. Their indexes and whole-number sums are proved or else checked as the program
+  runs, where a slip exits with 101.

@@ -41,6 +41,20 @@ test "README.md's example prints just what it shows" with scenarios {
   })
 }
 
+test "README.md's survey prints just what it shows" with scenarios {
+  (_, some(rest)) = readme.cut_text("$ cat field.csv\n") else panic("README.md has no survey")
+  (example, _) = rest.cut_text("```")
+  [file, report, export] =
+    example.split_text("$ tmp/main ").map(part => "{part}") else panic("it should be run twice")
+  with_tool(() => {
+    write_file("field.csv", file)
+    for run in [report, export] {
+      (arguments, some(shown)) = run.cut('\n') else panic("the example has no output")
+      expect run_command(arguments) == CommandResult { stdout: shown }
+    }
+  })
+}
+
 // These are the means that the first version printed. If they change, every seed that a user has
 // saved gives another map.
 test "a saved seed still gives its field" with scenarios {

@@ -1,4 +1,5 @@
-// Takes a field from its cells' nutrients to its finished zones.
+// Takes a field from its cells' nutrients to its finished zones, or refuses a piece that's too
+// small.
 import ./fertility { ClassCount }
 import ./grid { Grid, Place }
 import ./merging { Merge }

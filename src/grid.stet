@@ -78,6 +78,7 @@ pub spec fn Grid.is_rectangle(self) -> Bool { @outline is none }
 pub fn Grid.place(self, cell: Size) -> Place {
   require cell < @area
   claim result.row < @height and result.column < @width
+  claim if @is_rectangle() { result.row * @width + result.column == cell }
 
   if @outline is some(outline) { return outline.places[cell] }
   Place { row: cell / @width, column: cell % @width }

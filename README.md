@@ -61,7 +61,7 @@ cells apart its peaks are, and is 20 if it's left out.
 
 It exits with 2 for a bad option or a refused survey, 1 if the output couldn't be written (101 if
 `--help` couldn't), and 102 if it's refused the memory that the field needs. A million cells in four
-classes take 2 to 12 seconds and 80 to 500 MB, depending on how speckled they are. More classes take
+classes take 2 to 14 seconds and 80 to 500 MB, depending on how speckled they are. More classes take
 more of both. The largest survey, of four million cells, can take a minute and over 1 GB.
 
 ## Surveys

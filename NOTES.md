@@ -1,26 +1,35 @@
 # Notes
 
 ## Open questions about the spec
-- **Does a line that only has a value in an ignored column have "no values"?** It's taken to have
-  one. So a line with just a sample's name is refused for its missing column, and isn't skipped.
-- **Is `3.0` a whole number?** As a column or a row it's refused, as it is for `--width`.
+- **May a move break up a zone, or leave one under the minimum area?** The ticket on `--move` doesn't
+  list these among its refusals, but rules 2 and 3 must always hold. So a move is refused if its cell
+  shares no edge with the new zone, or if it would split the old one or leave it undersized.
+- **May a later move mend what an earlier one broke?** It's taken that it can't: each move is judged
+  on the zones as they are at its turn. So a strip has to be moved starting from the end that touches
+  its new zone, and two zones of exactly the minimum area can't trade cells.
+- **May a move take a zone's last cell,** with `--min-area 1`? It's refused, as leaving that zone
+  under the minimum. So no zone, number or letter ever leaves the table.
 
 ## Rules that must always hold
 1. Every cell of the field belongs to exactly one zone. A cell that a survey doesn't list is outside
    the field: it's in no zone, and counts toward no class, area, border or mean.
-2. Every zone is in one piece, joined by shared cell edges. Touching at a corner doesn't count.
+2. Every zone is in one piece, joined by shared cell edges. Touching at a corner doesn't count. A move
+   that would break this is refused.
 3. Every zone reaches the minimum area, unless the whole field is smaller than that. So a field in
-   several pieces is refused if any of them is under the minimum.
+   several pieces is refused if any of them is under the minimum, and so is a move that would leave
+   a zone under it.
 4. Only an undersized zone is merged away. It goes into the neighbor with which it shares the
    longest border, and ties go to the lowest zone number.
 5. Merging never changes the total area.
 6. What's printed is what happened: the map, the areas, the means and the export describe the same
-   zones, and the log has every merge with its real reason.
+   zones, the log has every merge with its real reason, and every move is listed.
 7. The same options and survey always give the same report and export, in whatever order the survey
    lists its cells.
 8. A measured level is never changed, and a filled one never lies outside the range of those it came
    from.
 9. A refusal exits with 2, says what's wrong, and prints nothing on standard output.
+10. A cell that no move names stays in the zone that merging gave it.
+11. A move never changes a cell's own levels or class.
 
 ## Other rules
 - Zones are numbered from 1 before any merge, by their first cell in reading order. The neighbor
@@ -40,9 +49,16 @@
 - The map's labels run from A to Z and then a to z. With more than 52 zones, they all get longer.
 - A synthetic field's size has no limit but the machine's memory.
 - A survey's header is its first line that has a value.
+- A value in an ignored column counts as a value. So a line with just a sample's name is refused for
+  its missing column, and isn't skipped.
+- `3.0` isn't a whole number. It's refused as a column or a row, as it is for `--width` or in a move.
 - A survey's lines are counted from 1, with the header, blank lines and line breaks inside quotes.
   A cell that's written over several lines is named by the first, unless a quote is at fault.
 - A level may have an exponent, as in `1.5E+02`, but no decimal comma or thousands separator.
 - A survey is read as UTF-8. Other bytes do no harm in a column that's ignored.
 - A survey's values are separated by commas, and a quote or a CR out of place makes a line malformed.
 - If several options clash with `--survey`, just the first in `--help`'s order is named.
+- A move is well formed if it's three whole numbers, with no spaces. One with a 0, a negative or a
+  huge number is refused for its cell or its zone, and is quoted as it was typed.
+- Only the first move that's refused is named, with the first reason that applies: its cell, its
+  zone, no shared edge, the minimum area, and then a split.

@@ -277,3 +277,66 @@ pub fn Zoning.merge(edit self, zone: Size, into: Size) {
 
   @cells_of[into].append(cells)
 }
+
+// The other cells of a cell's zone.
+pub spec fn Zoning.rest_of_zone(self, cell: Size) -> [Size] {
+  zone = @zone_of.get(cell) else return []
+  @cells_of[zone].filter(other => other != cell)
+}
+
+// Says whether a cell's zone would still be in one piece without it.
+//
+// It would if the cell's neighbors in the zone can reach each other some other way. They're usually
+// a few steps apart, so the search stops once it has found them, and seldom covers a large zone.
+pub fn Zoning.can_spare(self, cell: Size) -> Bool {
+  require cell < @grid.area
+  claim result == is_connected(@grid, @rest_of_zone(cell))
+
+  zone = @zone_of[cell]
+  beside = @grid.neighbors(cell).filter(other => @zone_of[other] == zone)
+  start = beside.first() else return true
+  var reached: List<Size> = [start], is_reached = Set.of([start]), visited = 0
+  while not beside.all(other => is_reached.has(other)) {
+    if visited == reached.size { return false }
+    for neighbor in @grid.neighbors(reached[visited]) {
+      if neighbor != cell and @zone_of[neighbor] == zone and not is_reached.has(neighbor) {
+        is_reached.add(neighbor)
+        reached.push(neighbor)
+      }
+    }
+
+    visited += 1
+  }
+
+  true
+}
+
+// A cell of `zone` shares an edge with `cell`.
+pub spec fn Zoning.is_beside(self, cell: Size, zone: Size) -> Bool {
+  any other: Size {
+    @grid.share_edge(cell, other) and @zone_of.get(other) == zone
+  }
+}
+
+// These are the zones of `before`, except that `cell` is now in `into`.
+pub spec fn Zoning.is_moved_from(self, before: Zoning, cell: Size, into: Size) -> Bool {
+  identical(@grid, before.grid)
+    and @cells_of.size == before.cells_of.size
+    and every each, was in before.zone_of {
+      @zone_of.get(each) == if each == cell { into } else { was }
+    }
+}
+
+// Gives one cell to another zone.
+pub fn Zoning.move(edit self, cell: Size, into: Size) {
+  proved require cell < @grid.area and @zone_of[cell] != into
+  proved require @is_beside(cell, into) and is_connected(@grid, @rest_of_zone(cell))
+  claim @is_moved_from(old self, cell, into)
+  claim every zone, cells in @cells_of {
+    cells.size == (old @cells_of)[zone].size + Int(zone == into) - Int(zone == (old @zone_of)[cell])
+  }
+
+  @cells_of[@zone_of[cell]].retain(other => other != cell)
+  @cells_of[into].push(cell)
+  @zone_of[cell] = into
+}

@@ -72,3 +72,23 @@ pub fn model_zones(width: Int, squares: [Size?], min_area: Int) -> Model {
 
   Model { zone_of, log }
 }
+
+// The zones after one cell is put in `into`, or none if there's no such zone, or if a zone that has
+// changed would be in pieces or under the minimum.
+pub fn model_move(
+  width: Int,
+  squares: [Size?],
+  zone_of: [Int],
+  cell: Size,
+  into: Int,
+  min_area: Int,
+) -> List<Int>? {
+  if not zone_of.has(into) { return none }
+  after = List.filled_by(zone_of.size, each => if each == cell { into } else { zone_of[each] })
+  if after == zone_of { return after }
+
+  patch_of = first_zones(edges(width, squares), after.map(zone => Size(zone)))
+  if Set.of(patch_of).size != Set.of(after).size { return none }
+  if [zone_of[cell], into].any(zone => after.count(each => each == zone) < min_area) { return none }
+  after
+}

@@ -1,5 +1,6 @@
 import random
 import ./grid { Grid, Place }
+import ./moving { Move }
 import ./plan { Plan, delineate }
 import ./soil { Mix }
 import ./zones { Zoning }
@@ -48,3 +49,6 @@ pub fn speckle_with_holes(edit rng: random.Rng, count: Size, limit: Size) -> Lis
     if square < count - 1 and rng.below(4) == 0 { none } else { some(Size(rng.below(limit))) }
   })
 }
+
+// Reads a move as it's written after `--move`.
+pub fn move_of(text: Str) -> Move { Move.read(text) else panic("{text} is malformed") }

@@ -3,6 +3,7 @@
 import ./fertility { ClassCount }
 import ./grid { Grid, Place }
 import ./merging { Merge }
+import ./moving { Move, Moved }
 import ./soil { Mix }
 import ./zones { Zoning }
 
@@ -12,6 +13,7 @@ pub type Plan {
   pub readonly min_area: Int,
   pub readonly zoning: Zoning,
   pub readonly merges: List<Merge>,
+  pub readonly moves: List<Moved>,
 }
   // A plan never has a zone that's too small to spread, unless the field itself is.
   claim every cells in @zoning.cells_of {
@@ -70,7 +72,13 @@ pub fn delineate(grid: Grid, take mixes: List<Mix>, classes: ClassCount, min_are
 
   pieces = small_pieces(zoning, min_area)
   if not pieces.is_empty() { fail SmallPieces { pieces, min_area } }
-  Plan { mixes, class_of, min_area, zoning, merges }
+  Plan { mixes, class_of, min_area, zoning, merges, moves: [] }
+}
+
+// Makes the moves in order, or fails at the first that's refused.
+pub fn Plan.with_moves(take self, moves: [Move]) -> Plan {
+  for move in moves { @moves.push(moving.make(edit @zoning, move, @min_area)) }
+  self
 }
 
 // These cells are one whole piece of the field, which is under the minimum and isn't the only one.

@@ -1,6 +1,6 @@
 import random
 import ./model { model_zones }
-import ./pictures { picture_of, plan_of, speckle_with_holes }
+import ./pictures { move_of, picture_of, plan_of, speckle_with_holes }
 
 fn mix(nitrogen: F64) -> Mix {
   Mix { nitrogen, phosphorus: 2.0 * nitrogen, potassium: 10.0 * nitrogen }
@@ -90,4 +90,21 @@ test "just the pieces that the model finds too small are refused" (
   }
 
   expect small.is_empty()
+}
+
+test "a moved cell takes its own levels and class to its new zone's summary" {
+  merged = plan_of(["1119"], 1)
+  moved = merged.with_moves([move_of("3,1:2")])
+  expect moved.mixes == merged.mixes and moved.class_of == merged.class_of
+  expect moved.summaries() == [
+    Summary { zone: 0, area: 2, main_class: 0, mean: mix(1.0) },
+    Summary { zone: 1, area: 2, main_class: 0, mean: mix(5.0) },
+  ]
+}
+
+test "each move is judged at its turn, whatever a later one would mend" {
+  merged = plan_of(["1119"], 1)
+  (near, far) = (move_of("3,1:2"), move_of("2,1:2"))
+  expect merged.with_moves([near, far]).zoning.zone_of == [0, 1, 1, 1]
+  expect merged.with_moves([far, near]) fails moving.BadMove { problem: :not_beside(1), .. }
 }

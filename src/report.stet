@@ -9,13 +9,14 @@ import ./soil { Nutrient }
 pub fn render(plan: Plan, source: Source) -> Text {
   summaries = plan.summaries()
   labels = map_labels(summaries.size)
-  sections = [
+  var sections: List<Text> = [
     overview(plan, source, summaries.size),
     "Zone map\n" + zone_map(plan, summaries, labels),
     "Zones (area in cells, mean nutrients in mg/kg)\n" + zone_table(summaries, labels, source),
     "Merges\n" + merge_log(plan),
   ]
 
+  if not plan.moves.is_empty() { sections.push("Moves\n" + move_log(plan)) }
   sections.join("\n")
 }
 
@@ -118,4 +119,19 @@ fn reason(merge: Merge) -> Text {
       "longest border, {edges} (tied with {noun} {numbers}; lowest number wins)"
     }
   }
+}
+
+fn move_log(plan: Plan) -> Text {
+  var text = ""
+  for index, moved in plan.moves {
+    outcome = if moved.from == moved.into {
+      "stays in zone {moved.into + 1}"
+    } else {
+      "from zone {moved.from + 1} into zone {moved.into + 1}"
+    }
+
+    text += "{index + 1}. Cell at {moved.place} {outcome}\n"
+  }
+
+  text
 }

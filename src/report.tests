@@ -1,6 +1,6 @@
 import random
 import ./model { ModelMerge, model_zones }
-import ./pictures { picture_of, plan_of, speckle_with_holes }
+import ./pictures { move_of, picture_of, plan_of, speckle_with_holes }
 
 fn report_of(rows: [Str], min_area: Int) -> Text { render(plan_of(rows, min_area), :synthetic) }
 
@@ -246,4 +246,33 @@ test "a survey's report counts what was measured, and has no mean for a blank nu
   text = render(plan_of(["19"], 2), :survey(measured))
   expect text.starts_with("Field: 2 x 1, 2 cells\nMeasured cells: {counts}\nFertility classes: ")
   expect text.contains(" {means}\n")
+}
+
+test "zones keep their numbers and letters when a move changes which comes first" {
+  expected = """
+    Field: 3 x 2, 6 cells
+    Fertility classes: 2 (class 1 is the poorest)
+    Minimum zone area: 2 cells
+    Zones: 2 before merging, 2 after
+
+    Zone map
+    B B B
+    A A|B
+
+    Zones (area in cells, mean nutrients in mg/kg)
+    Map  Zone  Area  Class  Nitrogen  Phosphorus  Potassium
+    A       1     2      1      1.00        2.00      10.00
+    B       2     4      2      7.00       14.00      70.00
+
+    Merges
+    None.
+
+    Moves
+    1. Cell at column 1, row 1 from zone 1 into zone 2
+    2. Cell at column 1, row 1 stays in zone 2
+
+    """
+
+  moved = plan_of(["199", "119"], 2).with_moves([move_of("1,1:2"), move_of("1,1:2")])
+  expect render(moved, :synthetic) == expected
 }

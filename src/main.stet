@@ -5,6 +5,7 @@ import ./export
 import ./fertility { ClassCount }
 import ./field { Field }
 import ./grid { Grid, Length }
+import ./moving { Move }
 import ./plan
 import ./report
 import ./soil { Layer, Layers }
@@ -25,6 +26,7 @@ data Options {
   potassium: Layer?,        // the potassium layer (80:300:20 by default)
   classes: ClassCount = 4,  // the number of fertility classes
   min_area: MinArea = 25,   // the minimum zone area in cells
+  moves: List<Move>,        // put that cell in that zone, after the last merge
   csv: Bool,                // print each cell's zone and levels as CSV, in place of the report
 }
   where survey is none or seed is none, "--seed can't be used with --survey",
@@ -38,7 +40,8 @@ Options is cli.Cli {
   survey as "--survey FILE",
   nitrogen as "--nitrogen LAYER",
   phosphorus as "--phosphorus LAYER",
-  potassium as "--potassium LAYER"
+  potassium as "--potassium LAYER",
+  moves as "--move COLUMN,ROW:ZONE"
 }
 
 // Returns none if there are too many cells to count.
@@ -56,7 +59,7 @@ fn Options.synthetic_field(self, grid: Grid) -> Field {
 
 fn Options.output(self, take field: Field) -> Text {
   Field { grid, mixes, source } = take field
-  zoned = plan.delineate(grid, mixes, @classes, @min_area)
+  zoned = plan.delineate(grid, mixes, @classes, @min_area).with_moves(@moves)
   if @csv { export.render(zoned, source) } else { report.render(zoned, source) }
 }
 
@@ -81,7 +84,8 @@ spec fn Options.is_survey_output(self, file: [u8], text: [u8]) -> Bool {
 }
 
 spec fn Options.is_output_of(self, field: Field, text: [u8]) -> Bool {
-  plan.delineate(field.grid, field.mixes, @classes, @min_area) returns zoned
+  plan.delineate(field.grid, field.mixes, @classes, @min_area) returns merged
+    and merged.with_moves(@moves) returns zoned
     and if @csv {
       text == export.render(zoned, field.source).bytes
     } else {

@@ -113,13 +113,14 @@ fn main() -> u8 {
   claim io.write_stdout.calls.size <= 1
   claim never uses Console except [cli.read, cli.report, io.write_stdout]
 
-  // Every synthetic field that can be counted gets its output. A survey gets it or is refused, and
-  // output that's lost is never a success.
+  // Every synthetic field that can be counted gets its output, unless a move is refused. A survey
+  // gets it or is refused, and output that's lost is never a success.
   claim cli.read<Options> called
   claim after cli.read<Options>(_, _, _, _, _) returned options {
     options.survey is not none
       or Grid.of(options.width else 36, options.height else 18) is none
       or io.write_stdout called
+      or (moving.make failed _ and result == 2)
   }
 
   claim io.read never called or io.write_stdout called or result == 2

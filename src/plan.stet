@@ -20,13 +20,20 @@ pub type Plan {
     cells.is_empty() or cells.size >= min(@min_area, @zoning.grid.area)
   }
 
-  // Its zones began as the classes' patches, and all that has happened to them since is in the log.
-  claim any first: Zoning {
-    first.is_patches_of(@class_of)
-      and zones.is_in_reading_order(first.zone_of)
-      and merging.leads_to(@merges, first, @zoning, @min_area)
-      and merging.keeps_large_zones(@zoning, first, @min_area)
+  // Its zones began as the classes' patches, and all that has happened to them since is in the
+  // logs: first the merges, and then the moves.
+  claim any merged: Zoning {
+    is_merged_by(merged, @merges, @class_of, @min_area) and moving.leads_to(@moves, merged, @zoning)
   }
+
+spec fn is_merged_by(merged: Zoning, merges: [Merge], class_of: [Size], min_area: Int) -> Bool {
+  any first: Zoning {
+    first.is_patches_of(class_of)
+      and zones.is_in_reading_order(first.zone_of)
+      and merging.leads_to(merges, first, merged, min_area)
+      and merging.keeps_large_zones(merged, first, min_area)
+  }
+}
 
 // A part of the field that shares no edge with the rest, and its first place in reading order.
 pub data Piece { first: Place, area: Size }
@@ -51,7 +58,10 @@ pub fn delineate(grid: Grid, take mixes: List<Mix>, classes: ClassCount, min_are
     identical(result.zoning.grid, grid) and result.min_area == min_area
   }
 
-  claim if succeeds { identical(result.mixes, old mixes) }
+  claim if succeeds {
+    identical(result.mixes, old mixes) and result.moves.is_empty()
+  }
+
   claim if succeeds { result.class_of == fertility.classify(old mixes, classes) }
 
   // A field is only refused for a piece that really is too small, so a rectangle never is.
@@ -77,8 +87,58 @@ pub fn delineate(grid: Grid, take mixes: List<Mix>, classes: ClassCount, min_are
 
 // Makes the moves in order, or fails at the first that's refused.
 pub fn Plan.with_moves(take self, moves: [Move]) -> Plan {
-  for move in moves { @moves.push(moving.make(edit @zoning, move, @min_area)) }
+  // A cell that no move names stays in its zone.
+  claim if succeeds { keeps_unnamed_cells(result.zoning, old @zoning, moves) }
+
+  // No cell's own levels or class change, and nor does the log of merges.
+  claim if succeeds {
+    identical(result.mixes, old @mixes) and result.class_of == old @class_of
+  }
+
+  claim if succeeds {
+    identical(result.merges, old @merges) and result.min_area == old @min_area
+  }
+
+  // The table has the same zones as before.
+  claim if succeeds {
+    moving.keeps_zones(result.zoning, old @zoning, old @min_area)
+  }
+
+  // Every move is made and logged, in order.
+  claim if succeeds { logs_each(result.moves, old @moves, moves) }
+
+  // They're only refused for a move that isn't allowed at its turn.
+  claim if moves.is_empty() { succeeds and identical(result, old self) }
+  claim if fails { moving.make failed _ }
+  claim before moving.make(_, _, min_area) { min_area == old @min_area }
+
+  for at, move in moves {
+    invariant at > 0 or identical(self, old self)
+    invariant keeps_unnamed_cells(@zoning, old @zoning, moves[..at])
+    invariant moving.keeps_zones(@zoning, old @zoning, @min_area)
+    invariant logs_each(@moves, old @moves, moves[..at])
+    invariant any merged: Zoning {
+      is_merged_by(merged, @merges, @class_of, @min_area)
+        and moving.leads_to(@moves, merged, @zoning)
+    }
+
+    @moves.push(moving.make(edit @zoning, move, @min_area))
+  }
+
   self
+}
+
+spec fn keeps_unnamed_cells(after: Zoning, before: Zoning, moves: [Move]) -> Bool {
+  identical(after.grid, before.grid) and every cell, zone in before.zone_of {
+    after.zone_of.get(cell) == zone or any move in moves { move.names(before.grid.place(cell)) }
+  }
+}
+
+// `after` is `before` with one more entry for each move.
+spec fn logs_each(after: [Moved], before: [Moved], moves: [Move]) -> Bool {
+  after.size == before.size + moves.size
+    and before.is_prefix_of(after)
+    and every at, move in moves { after[before.size + at].carries_out(move) }
 }
 
 // These cells are one whole piece of the field, which is under the minimum and isn't the only one.

@@ -29,16 +29,16 @@ pub spec fn lists_zone(cells: [Size], zone_of: [Int], zone: Int) -> Bool {
 
 // Cells are connected if, however they're split into two parts, the parts share an edge.
 pub spec fn is_connected(grid: Grid, cells: [Size]) -> Bool {
-  every part: Set<Size> {
+  every part: SpecSet<Size> {
     if splits(part, cells) { touches_rest(grid, part, cells) }
   }
 }
 
-pub spec fn splits(part: Set<Size>, cells: [Size]) -> Bool {
+pub spec fn splits(part: SpecSet<Size>, cells: [Size]) -> Bool {
   (any cell in cells { part.has(cell) }) and (any cell in cells { not part.has(cell) })
 }
 
-pub spec fn touches_rest(grid: Grid, part: Set<Size>, cells: [Size]) -> Bool {
+pub spec fn touches_rest(grid: Grid, part: SpecSet<Size>, cells: [Size]) -> Bool {
   any a in cells {
     any b in cells { part.has(a) and not part.has(b) and grid.share_edge(a, b) }
   }
@@ -294,12 +294,33 @@ pub fn Zoning.can_spare(self, cell: Size) -> Bool {
 
   zone = @zone_of[cell]
   beside = @grid.neighbors(cell).filter(other => @zone_of[other] == zone)
+  proof detour_keeps_zone_whole(self, cell, [])
   start = beside.first() else return true
   var reached: List<Size> = [start], is_reached = Set.of([start]), visited = 0
   while not beside.all(other => is_reached.has(other)) {
-    if visited == reached.size { return false }
-    for neighbor in @grid.neighbors(reached[visited]) {
+    invariant visited <= reached.size and is_reached.has(start)
+    invariant every each: Size { is_reached.has(each) == reached.has(each) }
+    invariant @is_joined_without(cell, reached)
+    invariant every at in 0..visited { @has_spread(cell, reached[at], reached) }
+
+    if visited == reached.size {
+      proof search_found_a_gap(self, cell, reached, start)
+      return false
+    }
+
+    here = reached[visited]
+    neighbors = @grid.neighbors(here)
+    for seen, neighbor in neighbors {
+      invariant visited < reached.size and reached[visited] == here and is_reached.has(start)
+      invariant every each: Size { is_reached.has(each) == reached.has(each) }
+      invariant @is_joined_without(cell, reached)
+      invariant every at in 0..visited { @has_spread(cell, reached[at], reached) }
+      invariant every other in neighbors[..seen] {
+        if other != cell and @zone_of[other] == zone { is_reached.has(other) }
+      }
+
       if neighbor != cell and @zone_of[neighbor] == zone and not is_reached.has(neighbor) {
+        proof joined_is_connected(@grid, reached, [neighbor], here, neighbor)
         is_reached.add(neighbor)
         reached.push(neighbor)
       }
@@ -308,7 +329,24 @@ pub fn Zoning.can_spare(self, cell: Size) -> Bool {
     visited += 1
   }
 
+  proof detour_keeps_zone_whole(self, cell, reached)
   true
+}
+
+// These are other cells of `cell`'s zone, and they're connected without it.
+spec fn Zoning.is_joined_without(self, cell: Size, cells: [Size]) -> Bool {
+  is_connected(@grid, cells) and every other in cells { @is_in_rest(cell, other) }
+}
+
+spec fn Zoning.is_in_rest(self, cell: Size, other: Size) -> Bool {
+  other != cell and other < @zone_of.size and @zone_of.get(other) == @zone_of.get(cell)
+}
+
+// A search of the rest of `cell`'s zone has reached all that's beside `here`.
+spec fn Zoning.has_spread(self, cell: Size, here: Size, reached: [Size]) -> Bool {
+  every other: Size {
+    if @grid.share_edge(here, other) and @is_in_rest(cell, other) { reached.has(other) }
+  }
 }
 
 // A cell of `zone` shares an edge with `cell`.
@@ -336,6 +374,8 @@ pub fn Zoning.move(edit self, cell: Size, into: Size) {
     cells.size == (old @cells_of)[zone].size + Int(zone == into) - Int(zone == (old @zone_of)[cell])
   }
 
+  proof rest_lacks_one(self, cell)
+  proof cell_joins_zone(self, cell, into)
   @cells_of[@zone_of[cell]].retain(other => other != cell)
   @cells_of[into].push(cell)
   @zone_of[cell] = into

@@ -128,7 +128,6 @@ pub fn make(edit zoning: Zoning, move: Move, min_area: Int) -> Moved {
   if problem_with(zoning, cell, into, min_area) is some(problem) { fail BadMove { move, problem } }
 
   from = zoning.zone_of[cell]
-  proof zones.rest_lacks_one(zoning, cell)
   if from != into { zoning.move(cell, into) }
   Moved { place: zoning.grid.place(cell), from, into }
 }

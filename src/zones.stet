@@ -300,6 +300,8 @@ pub fn Zoning.can_spare(self, cell: Size) -> Bool {
   while not beside.all(other => is_reached.has(other)) {
     invariant visited <= reached.size and is_reached.has(start)
     invariant every each: Size { is_reached.has(each) == reached.has(each) }
+
+    // What has been reached is in one piece, so it's a detour once it has all of the neighbors.
     invariant @is_joined_without(cell, reached)
     invariant every at in 0..visited { @has_spread(cell, reached[at], reached) }
 

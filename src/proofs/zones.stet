@@ -184,7 +184,6 @@ proof fn search_found_a_gap(zoning: Zoning, cell: Size, reached: [Size], start: 
   claim not is_connected(zoning.grid, zoning.rest_of_zone(cell))
 
   rest_lacks_one(zoning, cell)
-  prove splits(SpecSet.of(reached), zoning.rest_of_zone(cell))
   prove not touches_rest(zoning.grid, SpecSet.of(reached), zoning.rest_of_zone(cell))
 }
 
@@ -195,14 +194,9 @@ pub proof fn cell_joins_zone(zoning: Zoning, cell: Size, into: Size) {
   claim zoning.is_beside(cell, into) == is_connected(zoning.grid, zoning.cells_of[into] + [cell])
 
   cells = zoning.cells_of[into]
-  prove every other: Size { cells.has(other) == (zoning.zone_of.get(other) == into) } by {
-    prove cells.count_of(other) == Int(zoning.zone_of.get(other) == into)
-  }
-
   if cells.first_where(other => zoning.grid.share_edge(other, cell)) is some(other) {
     joined_is_connected(zoning.grid, cells, [cell], other, cell)
   } else {
-    prove splits(SpecSet.of([cell]), cells + [cell])
     prove not touches_rest(zoning.grid, SpecSet.of([cell]), cells + [cell])
   }
 }

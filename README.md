@@ -3,7 +3,8 @@
 Reads a field from its soil survey, or makes a synthetic one from a seed. It groups the cells into
 fertility classes by their nitrogen, phosphorus and potassium, and merges undersized zones until a
 spreader can follow every one. It prints a zone map, each zone's area and mean nutrients, and a log
-of every merge with its reason, or else exports the cells as CSV.
+of every merge with its reason, or else exports the cells as CSV. Single cells can be moved to
+another zone by hand.
 
 ## Running it
 Build it with `stet build`, and then:
@@ -54,15 +55,16 @@ The map shows each zone by its letter in the table, with a `|` where a row cross
 | `--potassium` | 80:300:20 | The same |
 | `--classes` | 4 | The number of fertility classes |
 | `--min-area` | 25 | The minimum zone area in cells |
+| `--move` | | Put a cell in a zone, as `COLUMN,ROW:ZONE`. It may be given several times |
 | `--csv` | | Print the export in place of the report |
 
 A layer's levels stay between LOW and HIGH, in mg/kg from 0 to 1,000,000. PATCH is about how many
 cells apart its peaks are, and is 20 if it's left out.
 
-It exits with 2 for a bad option or a refused survey, 1 if the output couldn't be written (101 if
-`--help` couldn't), and 102 if it's refused the memory that the field needs. A million cells in four
-classes take 2 to 14 seconds and 80 to 500 MB, depending on how speckled they are. More classes take
-more of both. The largest survey, of four million cells, can take a minute and over 1 GB.
+It exits with 2 for a bad option or a refused survey or move, 1 if the output couldn't be written
+(101 if `--help` couldn't), and 102 if it's refused the memory that the field needs. A million cells
+in four classes take 2 to 14 seconds and 80 to 500 MB, depending on how speckled they are. More
+classes take more of both. The largest survey, of four million cells, can take a minute and over 1 GB.
 
 ## Surveys
 ```
@@ -125,11 +127,31 @@ has too many or too few values, has a bad value or repeats a cell.
 **The export** works for synthetic fields too. It has a line for each cell in reading order, with
 its zone's number and class as in the table, and its own levels.
 
+## Moving cells by hand
+`--move COLUMN,ROW:ZONE` puts that cell in that zone, in a surveyed or a synthetic field. Column and
+row count from 1 at the top left, and ZONE is the number in the table's Zone column. The moves are
+made after the last merge, in the order given, and zones keep their numbers and letters.
+
+The map, the table and the export show the zones after the moves, with their areas, classes and
+means worked out again. The lines above the map and the merges stay as they were. With
+`--move 1,8:2 --move 1,1:1`, the first example's report ends with:
+
+```
+Moves
+1. Cell at column 1, row 8 from zone 7 into zone 2
+2. Cell at column 1, row 1 stays in zone 1
+```
+
+**A move is refused** if it's malformed, its cell isn't in the field or its zone isn't in the table.
+Zones also have to stay in one piece and large enough after every move. So one is refused if its cell
+shares no edge with the new zone, or if it would split the old zone or leave it under the minimum
+area. To move a strip, start from the end that touches its new zone.
+
 ## What's proved
 For any field, any classes and any minimum area:
 - Every cell belongs to exactly one zone, and every zone is connected through shared cell edges.
-  That holds before the first merge and after each one. A place outside the field isn't a cell, so
-  it's in no zone, area, border or mean.
+  That holds before the first merge, and after each merge or move. A place outside the field isn't a
+  cell, so it's in no zone, area, border or mean.
 - The first zones are exactly the patches of each class, numbered in reading order.
 - Making and merging the zones always ends without a crash, given the memory. Every zone then
   reaches the minimum area, or is the whole of a smaller piece of the field.
@@ -138,13 +160,21 @@ For any field, any classes and any minimum area:
 - Only an undersized zone is merged away: the smallest that has a neighbor, or the lowest-numbered
   of those. It goes into the neighbor with which it shares the longest border at that moment, and
   ties go to the lowest zone number.
-- A zone that was large enough to begin with never loses a cell.
-- The zones' areas always add up to the field's, so merging never changes the total.
-- The log's merges, in order, are all that turns the first zones into the final ones. Each has the
-  areas and borders of its moment, and the reason that's worked out for it is true: there was no
-  other neighbor, or that one was the runner-up, or just those tied.
+- A zone that was large enough to begin with never loses a cell in a merge.
+- The zones' areas always add up to the field's, so merging and moving never change the total.
+- The logged merges and then the moves, in order, are all that turns the first zones into the final
+  ones. Each merge has the areas and borders of its moment, and the reason that's worked out for it
+  is true: there was no other neighbor, or that one was the runner-up, or just those tied.
 - Each final zone is summed up once, with its area, its commonest class and its means. A mean is the
   sum of that nutrient's levels in the zone's own cells, divided by its area.
+
+For any moves that have been read:
+- A cell that no move names stays in the zone that merging gave it.
+- A move never changes a cell's own levels or class, or the log of merges.
+- Unless one is refused, every move is made and logged in order, with the zone that its cell left.
+- No move leaves a zone under the minimum area, and the table keeps the same zones.
+- A move is refused just when its cell isn't in the field, its zone isn't in the table, or it would
+  leave a zone in pieces or shrink one to under the minimum.
 
 For any cells that have been read from a survey:
 - The field has just those cells, and their order doesn't change it.
@@ -155,8 +185,8 @@ For any cells that have been read from a survey:
 Of the command:
 - The report or the export is made from the options and the survey that were read and nothing else,
   so the same ones give the same output.
-- It's written once, unless the options or the survey are refused or the program crashes. If that
-  write fails, the exit code is 1. A refused survey exits with 2, and nothing is written.
+- It's written once, unless the options, the survey or a move is refused or the program crashes. If
+  that write fails, the exit code is 1. A refused survey or move exits with 2, and nothing is written.
 
 These proofs start from the cells that were read, and stop at the values that the output is written
 from. They don't cover its text, whether the classes are good ones, or how much a mean loses to
@@ -165,16 +195,18 @@ rounding.
 ## What's only tested
 - The report's text: that the overview, the map, the table and the log's sentences show those
   values. Drawn reports are read back and compared with a plain model of the rules.
-- The export's text, and that of a refusal.
+- The text of the export, of the list of moves and of a refusal, including which reason a refused
+  move is given. That zones keep their letters.
 - Reading a survey's CSV: which lines are refused, by what number, and that their order doesn't
   change the cells that are read.
 - That a blank nutrient plays no part in the classes.
-- Speed. Surveys of one to four million cells go through the built program, with a time limit.
+- Speed. Surveys of one to four million cells go through the built program, with a time limit, and so
+  do 5,000 moves in a million cells.
 - The layers.
 - The grouping into classes and its limit of 100 rounds, which are compared with a plain k-means.
 - That a saved seed still gives its field after the program has been changed. The tests run the
   examples above, a few other seeds and a field of a million cells against their saved output.
-- Reading the options, their defaults, and exit codes 0, 2 and 102.
-- That reading a survey, filling its blanks, the layers, the classes, the summaries and the output's
-  text never crash. Their indexes and whole-number sums are proved or else checked as the program
-  runs, where a slip exits with 101.
+- Reading the options and the moves, the defaults, and exit codes 0, 2 and 102.
+- That reading a survey, filling its blanks, the layers, the classes, the moves, the summaries and
+  the output's text never crash. Their indexes and whole-number sums are proved or else checked as
+  the program runs, where a slip exits with 101.

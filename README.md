@@ -155,42 +155,46 @@ For any field, any classes and any minimum area:
 - The first zones are exactly the patches of each class, numbered in reading order.
 - Making and merging the zones always ends without a crash, given the memory. Every zone then
   reaches the minimum area, or is the whole of a smaller piece of the field.
-- If that leaves an undersized piece that isn't the whole field, the field is refused. That's checked
-  on every run. It's never refused otherwise, so a synthetic field never is.
+- A field in several pieces is refused if one of them is under the minimum area. That's checked on
+  every run. Zoning refuses no other field, so it never refuses a synthetic one.
 - Only an undersized zone is merged away: the smallest that has a neighbor, or the lowest-numbered
   of those. It goes into the neighbor with which it shares the longest border at that moment, and
   ties go to the lowest zone number.
 - A zone that was large enough to begin with never loses a cell in a merge.
 - The zones' areas always add up to the field's, so merging and moving never change the total.
-- The logged merges and then the moves, in order, are all that turns the first zones into the final
-  ones. Each merge has the areas and borders of its moment, and the reason that's worked out for it
-  is true: there was no other neighbor, or that one was the runner-up, or just those tied.
-- Each final zone is summed up once, with its area, its commonest class and its means. A mean is the
+- Nothing changes the zones but the logged merges and then the moves, in order.
+- Each logged merge has the areas and borders of that moment. Its reason is true: there was only one
+  neighbor, or it names the real runner-up, or it names just the zones that tied.
+- Each final zone is listed once, with its area, its commonest class and its means. A mean is the
   sum of that nutrient's levels in the zone's own cells, divided by its area.
 
 For any moves that have been read:
 - A cell that no move names stays in the zone that merging gave it.
-- A move never changes a cell's own levels or class, or the log of merges.
+- A move never changes a cell's own levels or class, or the log of merges. The class in the table
+  and the export is the zone's, so that one can change.
 - Unless one is refused, every move is made and logged in order, with the zone that its cell left.
 - No move leaves a zone under the minimum area, and the table keeps the same zones.
-- A move is refused just when its cell isn't in the field, its zone isn't in the table, or it would
-  leave a zone in pieces or shrink one to under the minimum.
+- A move is refused if its cell isn't in the field, its zone isn't in the table, or it would leave
+  a zone in pieces or shrink one to under the minimum. Any other move is made.
 
 For any cells that have been read from a survey:
 - The field has just those cells, and their order doesn't change it.
 - A measured level is never changed, and the counts of measured cells are right.
-- A blank is the weighted mean of just the samples that the rule names, and is never outside their
-  range. Where rounding would take the mean outside it, the level is kept within it.
+- A blank is the weighted mean of just its nearest measured cells, as described above. It's never
+  outside their range, even by rounding.
 
 Of the command:
 - The report or the export is made from the options and the survey that were read and nothing else,
   so the same ones give the same output.
 - It's written once, unless the options, the survey or a move is refused or the program crashes. If
-  that write fails, the exit code is 1. A refused survey or move exits with 2, and nothing is written.
+  that write fails, the exit code is 1.
+- A refused survey or move exits with 2, and prints nothing on standard output. That a good survey
+  is never refused is only tested.
 
 These proofs start from the cells that were read, and stop at the values that the output is written
-from. They don't cover its text, whether the classes are good ones, or how much a mean loses to
-rounding.
+from. They don't cover its text, where every level and mean is rounded to two decimals, even a
+measured one. Nor do they cover whether the classes are good ones, or how much a mean or a filled
+blank loses to rounding.
 
 ## What's only tested
 - The report's text: that the overview, the map, the table and the log's sentences show those

@@ -65,3 +65,58 @@ These gaps were settled earlier, and are still there:
   have 681 if they ran on.
 - Ties can feed one zone most of a speckled field: 8,276 of 100 x 100 cells, with 20 classes and
   every PATCH at 1. And a zone can have a strip that's one cell wide.
+
+## 2027-01-07, a second look at the same code (1331a9a)
+No new bug was found. Bug 1 above is still there, and its example still gives 4 classes and 7 zones.
+
+### What was tried
+- **The classes,** which the last review took from the program. 2,584 random surveys went against a
+  separate k-means in exact fractions. All had the right number of classes. 44 were classed
+  differently, and each of those had an exact tie, for which there's no rule.
+- **Known answers.** 1,500 noisy fields with 2 to 6 planted bands, of unequal widths, all came back
+  with just those bands.
+- **How far bug 1 reaches.** In 16,000 surveys with symmetric or evenly spaced samples, it showed
+  785 times, and only where the field had fewer different mixes than `--classes`.
+- **The layers.** At eight PATCH sizes from 1 to 50, they stayed in range and varied independently.
+  No two of 300 seeds gave the same field. The classes were ranked rightly for 1,000 seeds.
+- **Damaged CSV.** 40,000 small files, most with a character or two added, lost or changed, went
+  against a separate reader. They agreed on the cells, the levels and which record was refused.
+  Values of many megabytes and a million empty lines did no harm.
+- **Large maps with real moves.** The map, table and export agreed at 52, 53, 2,704 and 2,705 zones,
+  where the labels get longer, and after 20,000 moves among 7,335 zones.
+- **Time,** for a million cells: 21 seconds with 100 classes, and 9 with 20,000 moves out of one huge
+  zone. One long strip, a million zones, and samples only in a corner or on a diagonal took 5 or less.
+- Repeated, misspelled and oddly written options, and odd file names.
+
+### For the owner to decide
+These are besides the last review's. None breaks a written rule, but each could hurt a user.
+1. **Should a zone be shown as class 1, "the poorest", when it's the richest?** With `--seed 531`,
+   zone 7 is class 1, with means of 34.76, 44.07 and 179.95. Zone 5 is class 2, with less of all three:
+   23.16, 43.23 and 147.59. By the sum that ranks the classes, zone 7 is the richest of the eight.
+   Someone who sets rates by the export's class would treat it as the poorest. Such a pair of zones
+   came up in 2 of 1,000 seeds, with the default options.
+2. **Should a user be told that one small correction can redraw the map, and that saved moves may
+   then mean something else?** List all of 20 x 10 cells, blank but for these:
+
+   ```
+   column,row,nitrogen,phosphorus,potassium
+   3,2,41,25,231
+   18,2,32,52,110
+   10,5,42,8,264
+   3,9,37,34,105
+   18,9,22,12,280
+   ```
+
+   Change the 42 to 43, and 113 of the 200 cells get another class in the export. Zone 4 was at the
+   top right, and is now at the bottom right. `--move 15,5:4` is accepted both times, so the cell
+   joins a zone with potassium of 149 in one run, and 250 in the other. In 22 of 300 random surveys
+   with 12 samples, adding 1 to one reading changed the class of over a quarter of the field.
+3. **Should a second `--survey` be refused?** `--survey north.csv --survey south.csv` zones just
+   south.csv, with no warning, though `--move` adds up when it's repeated.
+4. **Should ties among the classes have a rule?** Take 20 x 1 cells, with nitrogen 10 and phosphorus
+   40 at the left end, 30 and 20 at the right, and all else blank. Every class then has the same sum.
+   With `--min-area 1` they're numbered 3, 4, 1, 2 along the even slope, as if there were a sharp drop
+   in the middle. And dividing every level by 10 changed the zones or classes in 9 of 1,500 sparse
+   surveys.
+5. **README.md's 500 MB for a million cells isn't a ceiling.** A 1000 x 1000 checkerboard with
+   `--min-area 1`, which keeps a million zones, took 791 MB.

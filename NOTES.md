@@ -1,14 +1,7 @@
 # Notes
 
 ## Open questions about the spec
-- **May a move break up a zone, or leave one under the minimum area?** The ticket on `--move` doesn't
-  list these among its refusals, but rules 2 and 3 must always hold. So a move is refused if its cell
-  shares no edge with the new zone, or if it would split the old one or leave it undersized.
-- **May a later move mend what an earlier one broke?** It's taken that it can't: each move is judged
-  on the zones as they are at its turn. So a strip has to be moved starting from the end that touches
-  its new zone, and two zones of exactly the minimum area can't trade cells.
-- **May a move take a zone's last cell,** with `--min-area 1`? It's refused, as leaving that zone
-  under the minimum. So no zone, number or letter ever leaves the table.
+None.
 
 ## Rules that must always hold
 1. Every cell of the field belongs to exactly one zone. A cell that a survey doesn't list is outside
@@ -62,3 +55,7 @@
   huge number is refused for its cell or its zone, and is quoted as it was typed.
 - Only the first move that's refused is named, with the first reason that applies: its cell, its
   zone, no shared edge, the minimum area, and then a split.
+- Each move is judged on the zones as they are at its turn, so a later one can't mend what it would
+  break. Two zones of exactly the minimum area can't trade cells.
+- A move can't take a zone's last cell, even with `--min-area 1`. So no zone, number or letter ever
+  leaves the table.

@@ -558,3 +558,84 @@ test "a malformed move is refused by the option's name" with scenarios {
     refusal("--move must be COLUMN,ROW:ZONE, all whole numbers (see --help)"),
   )
 }
+
+// What a run that succeeds prints, with these warnings.
+fn warned(stdout: Str, warnings: [Text]) -> CommandResult {
+  CommandResult { stdout, stderr: warnings.map(each => "soil-zones: warning: {each}\n").join("") }
+}
+
+fn wild(nutrient: Str, level: Str, cell: Str, median: Str) -> Text {
+  "{nutrient} of {level} at {cell} is more than four times the median of {median}"
+}
+
+test "three slipped decimal points are warned of, and the zones stay as they are" with scenarios {
+  var cells = ""
+  for row in 1..=4 {
+    for column in 1..=12 {
+      nitrogen = if (column, row) == (2, 2) { 120 } else { 10 + column }
+      phosphorus = if (column, row) == (6, 3) { 261 } else { 20 + column }
+      potassium = if (column, row) == (10, 2) { 1800 } else { 100 + 8 * column }
+      cells += "{column},{row},{nitrogen},{phosphorus},{potassium} "
+    }
+  }
+
+  report = """
+    Field: 12 x 4, 48 cells
+    Measured cells: nitrogen 48, phosphorus 48, potassium 48
+    Fertility classes: 4 (class 1 is the poorest)
+    Minimum zone area: 6 cells
+    Zones: 4 before merging, 1 after
+
+    Zone map
+    A A A A A A A A A A A A
+    A A A A A A A A A A A A
+    A A A A A A A A A A A A
+    A A A A A A A A A A A A
+
+    Zones (area in cells, mean nutrients in mg/kg)
+    Map  Zone  Area  Class  Nitrogen  Phosphorus  Potassium
+    A       1    48      1     18.75       31.40     185.75
+
+    Merges
+    1. Zone 2 (1 cell, under 6) into zone 1 (now 46 cells): only neighbor, 4 edges
+    2. Zone 3 (1 cell, under 6) into zone 1 (now 47 cells): only neighbor, 4 edges
+    3. Zone 4 (1 cell, under 6) into zone 1 (now 48 cells): only neighbor, 4 edges
+
+    """
+
+  warnings = [
+    wild("nitrogen", "120", "column 2, row 2", "17"),
+    wild("phosphorus", "261", "column 6, row 3", "27"),
+    wild("potassium", "1800", "column 10, row 2", "156"),
+  ]
+
+  expect_survey(survey_of(cells), "--min-area 6", warned(report, warnings))
+}
+
+test "a wild level is judged by measured cells alone, and named by the first" with scenarios {
+  cells = """
+    4,3,13,19,140 3,3,,17, 2,3,,, 1,3,15,84,170
+    4,2,,, 3,2,,, 2,2,11,18.3, 1,2,,,
+    4,1,14,84,160 3,1,,, 2,1,,, 1,1,12,20,150
+    """
+
+  export = """
+    column,row,zone,class,nitrogen,phosphorus,potassium
+    1,1,1,1,12.00,20.00,150.00
+    2,1,1,1,12.04,30.00,153.33
+    3,1,1,1,12.87,51.20,156.67
+    4,1,1,1,14.00,84.00,160.00
+    1,2,1,1,12.72,39.28,159.09
+    2,2,1,1,11.00,18.30,157.14
+    3,2,1,1,12.46,28.93,152.86
+    4,2,1,1,13.24,42.21,150.91
+    1,3,1,1,15.00,84.00,170.00
+    2,3,1,1,12.92,38.17,161.90
+    3,3,1,1,12.85,17.00,148.10
+    4,3,1,1,13.00,19.00,140.00
+
+    """
+
+  expected = warned(export, [wild("phosphorus", "84", "column 4, row 1", "20")])
+  expect_survey(survey_of(cells), "--classes 2 --min-area 2 --csv", expected)
+}

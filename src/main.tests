@@ -639,3 +639,47 @@ test "a wild level is judged by measured cells alone, and named by the first" wi
   expected = warned(export, [wild("phosphorus", "84", "column 4, row 1", "20")])
   expect_survey(survey_of(cells), "--classes 2 --min-area 2 --csv", expected)
 }
+
+// Each is 0, or else exactly four times the one before or just over that.
+const drawn_tenths = [0, 11, 44, 45, 180, 181]
+
+type Drawn = Int where 0 <= it < 6
+type DrawnCells = List<[Drawn?; 3]> where it.size <= 11
+
+fn decimal(tenths: Int) -> Text { "{tenths / 10}.{tenths % 10}".trim_suffix(".0") }
+
+test "just the nutrients with a level over four times their median are warned of" (
+  first: Drawn,
+  rest: DrawnCells,
+  seed: u64,
+  is_export: Bool,
+) with scenarios {
+  var cells: List<[Drawn?; 3]> = [[first, none, none]]
+  cells.extend(rest)
+  tenths = cells.map(cell => cell.map(drawn => drawn.map(at => drawn_tenths[at])))
+
+  var warnings = List<Text>()
+  for at, nutrient in ["nitrogen", "phosphorus", "potassium"] {
+    levels = tenths.filter_map(cell => cell[at]).sorted()
+    highest = levels.last() else continue
+    median = levels[levels.size / 2]
+    cell = tenths.find_where(each => each[at] == highest) else panic("it came from a cell")
+    place = "column {cell % 3 + 1}, row {cell / 3 + 1}"
+    if highest > 4 * median {
+      warnings.push(wild(nutrient, decimal(highest), place, decimal(median)))
+    }
+  }
+
+  var rng = random.new(seed)
+  var lines = List.filled_by(tenths.size, cell => {
+    levels = tenths[cell].map(level => level.map(each => decimal(each)) else "")
+    "{cell % 3 + 1},{cell / 3 + 1},{levels.join(",")}"
+  })
+
+  rng.shuffle(edit lines)
+  with_tool(() => {
+    write_file("field.csv", survey_of(lines.join(" ")))
+    result = run_command(if is_export { "--survey field.csv --csv" } else { "--survey field.csv" })
+    expect result == warned(result.stdout, warnings)
+  })
+}

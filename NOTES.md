@@ -23,6 +23,7 @@ None.
 9. A refusal exits with 2, says what's wrong, and prints nothing on standard output.
 10. A cell that no move names stays in the zone that merging gave it.
 11. A move never changes a cell's own levels or class.
+12. A warning never changes the report, the export or the exit code.
 
 ## Other rules
 - Zones are numbered from 1 before any merge, by their first cell in reading order. The neighbor
@@ -50,6 +51,8 @@ None.
 - A level may have an exponent, as in `1.5E+02`, but no decimal comma or thousands separator.
 - A survey is read as UTF-8. Other bytes do no harm in a column that's ignored.
 - A survey's values are separated by commas, and a quote or a CR out of place makes a line malformed.
+- A warning gives levels in full, and not to two decimals. With a median of 0, any higher level gets
+  one. Output that can't be written isn't a refusal, so its warnings are still given.
 - If several options clash with `--survey`, just the first in `--help`'s order is named.
 - A move is well formed if it's three whole numbers, with no spaces. One with a 0, a negative or a
   huge number is refused for its cell or its zone, and is quoted as it was typed.

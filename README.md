@@ -127,6 +127,20 @@ has too many or too few values, has a bad value or repeats a cell.
 **The export** works for synthetic fields too. It has a line for each cell in reading order, with
 its zone's number and class as in the table, and its own levels.
 
+## Warnings
+A warning is one line on standard error, after the report or the export. It never changes them or
+the exit code. A refused run and a synthetic field give none.
+
+**A wild reading,** such as one with a slipped decimal point, can flatten the map. The program can't
+tell a slip from a real hot spot, so it keeps the reading. It warns once for each nutrient whose
+highest measured level is more than four times the median of its measured levels. With an even
+count, the median is the higher of the middle two. If several cells have that level, the first in
+reading order is named. Smaller slips and low readings aren't noticed.
+
+```
+soil-zones: warning: nitrogen of 120 at column 2, row 2 is more than four times the median of 17
+```
+
 ## Moving cells by hand
 `--move COLUMN,ROW:ZONE` puts that cell in that zone, in a surveyed or a synthetic field. Column and
 row count from 1 at the top left, and ZONE is the number in the table's Zone column. The moves are

@@ -8,8 +8,9 @@ import ./grid { Grid, Length }
 import ./moving { Move }
 import ./plan
 import ./report
-import ./soil { Layer, Layers }
+import ./soil { Layer, Layers, Nutrient }
 import ./survey_file
+import ./wild
 
 type MinArea = Int where it >= 1
 
@@ -98,6 +99,21 @@ fn refuse(reason: Str) -> u8 {
   2
 }
 
+// Returns the exit code.
+fn print_output(text: Str) -> u8 {
+  io.write_stdout(text) catch e {
+    return io.report(1, "soil-zones: the output is incomplete: {e}")
+  }
+
+  0
+}
+
+// There can be a great many, so they're written all at once.
+fn warn(warnings: [Text]) {
+  if warnings.is_empty() { return }
+  io.print_error(warnings.map(warning => "soil-zones: warning: {warning}").join("\n"))
+}
+
 fn main() -> u8 {
   // What's printed is the output for the options that were given, and it's printed once.
   claim before io.write_stdout(text) {
@@ -130,9 +146,14 @@ fn main() -> u8 {
   claim io.write_stdout never called or result != 2
 
   options = cli.read<Options>("soil-zones") catch e { return cli.report(e) }
+  var warnings = List<Text>()
   field = if options.survey is some(name) {
     file = io.read(name.path()) catch e { return refuse("can't read the survey: {e}") }
     cells = survey_file.read(file) catch e { return refuse("{e}") }
+    for nutrient in Nutrient.all {
+      if wild.find(cells, nutrient) is some(reading) { warnings.push("{reading}") }
+    }
+
     Field.surveyed(cells) else return refuse("the survey has no measured level")
   } else {
     grid = options.grid()
@@ -141,9 +162,9 @@ fn main() -> u8 {
   }
 
   text = options.output(field) catch e { return refuse("{e}") }
-  io.write_stdout(text) catch e {
-    return io.report(1, "soil-zones: the output is incomplete: {e}")
-  }
+  exit_code = print_output(text)
 
-  0
+  // These come last, or a long map would scroll them out of sight.
+  warn(warnings)
+  exit_code
 }

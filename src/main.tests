@@ -460,7 +460,8 @@ test "moves can change a zone's class" with scenarios {
     """
 
   options = "--classes 2 --min-area 2 --move 3,1:2 --move 3,2:2"
-  expect_survey(survey_of(cells), options, CommandResult { stdout: expected })
+  warning = wild_warning("phosphorus", "52", "column 4, row 1", "12")
+  expect_survey(survey_of(cells), options, warned(expected, [warning]))
 }
 
 test "the export shows the zones after a move" with scenarios {
@@ -564,7 +565,7 @@ fn warned(stdout: Str, warnings: [Text]) -> CommandResult {
   CommandResult { stdout, stderr: warnings.map(each => "soil-zones: warning: {each}\n").join("") }
 }
 
-fn wild(nutrient: Str, level: Str, cell: Str, median: Str) -> Text {
+fn wild_warning(nutrient: Str, level: Str, cell: Str, median: Str) -> Text {
   "{nutrient} of {level} at {cell} is more than four times the median of {median}"
 }
 
@@ -604,9 +605,9 @@ test "three slipped decimal points are warned of, and the zones stay as they are
     """
 
   warnings = [
-    wild("nitrogen", "120", "column 2, row 2", "17"),
-    wild("phosphorus", "261", "column 6, row 3", "27"),
-    wild("potassium", "1800", "column 10, row 2", "156"),
+    wild_warning("nitrogen", "120", "column 2, row 2", "17"),
+    wild_warning("phosphorus", "261", "column 6, row 3", "27"),
+    wild_warning("potassium", "1800", "column 10, row 2", "156"),
   ]
 
   expect_survey(survey_of(cells), "--min-area 6", warned(report, warnings))
@@ -636,7 +637,7 @@ test "a wild level is judged by measured cells alone, and named by the first" wi
 
     """
 
-  expected = warned(export, [wild("phosphorus", "84", "column 4, row 1", "20")])
+  expected = warned(export, [wild_warning("phosphorus", "84", "column 4, row 1", "20")])
   expect_survey(survey_of(cells), "--classes 2 --min-area 2 --csv", expected)
 }
 
@@ -666,7 +667,7 @@ test "just the nutrients with a level over four times their median are warned of
     cell = tenths.find_where(each => each[at] == highest) else panic("it came from a cell")
     place = "column {cell % 3 + 1}, row {cell / 3 + 1}"
     if highest > 4 * median {
-      warnings.push(wild(nutrient, decimal(highest), place, decimal(median)))
+      warnings.push(wild_warning(nutrient, decimal(highest), place, decimal(median)))
     }
   }
 
@@ -681,5 +682,34 @@ test "just the nutrients with a level over four times their median are warned of
     write_file("field.csv", survey_of(lines.join(" ")))
     result = run_command(if is_export { "--survey field.csv --csv" } else { "--survey field.csv" })
     expect result == warned(result.stdout, warnings)
+  })
+}
+
+test "a run that's refused gives no warning" with scenarios {
+  file = survey_of("1,1,1,, 2,1,1,, 4,1,9,,")
+  message = """
+    the field is in several pieces, and each needs at least 2 cells:
+      the piece at column 4, row 1 has 1 cell
+    """
+
+  (options, expected) = each(
+    ("--min-area 2", refusal(message)),
+    ("--min-area 1 --move 3,1:1", refusal("--move 3,1:1 is refused: that cell isn't in the field")),
+  )
+
+  expect_survey(file, options, expected)
+}
+
+test "a synthetic field gives no warning, however high its peaks" with scenarios {
+  with_tool(() => { expect run_command("--nitrogen 0:1000000:2").stderr == "" })
+}
+
+test "a report that's cut short still gets its warnings, and exits with 1" with scenarios {
+  with_tool(() => {
+    write_file("field.csv", survey_of("1,1,1,, 2,1,1,, 3,1,9,,"))
+    tool = start_command("--survey field.csv")
+    tool.close_output()
+    expect tool.wait_for_exit(1s) == 1
+    expect tool.stderr().ends_with("{wild_warning("nitrogen", "9", "column 3, row 1", "1")}\n")
   })
 }

@@ -33,6 +33,14 @@ diff first out
 expect_exit 1 sh -c '"$0" >&-' "$PROGRAM"
 expect_text err 'the output is incomplete'
 
+# A warning that has nowhere to go changes neither the report nor the exit code.
+printf 'column,row,nitrogen,phosphorus,potassium\n1,1,1,,\n2,1,1,,\n3,1,9,,\n' > wild.csv
+expect_exit 0 "$PROGRAM" --survey wild.csv
+expect_text err 'column 3, row 1'
+mv out first
+expect_exit 0 sh -c '"$0" --survey wild.csv 2>&-' "$PROGRAM"
+diff first out
+
 # No machine has the memory for this field, so it's refused at once.
 expect_exit 102 "$PROGRAM" --width 100000000 --height 100000000
 expect_text err 'ran out of memory'

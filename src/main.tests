@@ -713,3 +713,44 @@ test "a report that's cut short still gets its warnings, and exits with 1" with 
     expect tool.stderr().ends_with("{wild_warning("nitrogen", "9", "column 3, row 1", "1")}\n")
   })
 }
+
+fn joined_warning(first: Int, last: Int) -> Text {
+  "a quote joined lines {first} to {last}, so they were read as one"
+}
+
+test "ditto marks that swallow a cell are warned of" with scenarios {
+  file = """
+    column,row,nitrogen,phosphorus,potassium,notes
+    1,1,10,20,170,wet
+    2,1,11,20,170,"
+    3,1,40,50,270,"
+    4,1,12,20,170,
+    1,2,10,20,170,
+    2,2,10,20,170,
+    3,2,10,20,170,
+    4,2,10,20,170,
+
+    """
+
+  report = """
+    Field: 4 x 2, 7 cells
+    Measured cells: nitrogen 7, phosphorus 7, potassium 7
+    Fertility classes: 1 (class 1 is the poorest)
+    Minimum zone area: 1 cell
+    Zones: 1 before merging, 1 after
+
+    Zone map
+    A A . A
+    A A A A
+
+    Zones (area in cells, mean nutrients in mg/kg)
+    Map  Zone  Area  Class  Nitrogen  Phosphorus  Potassium
+    A       1     7      1     10.43       20.00     170.00
+
+    Merges
+    None.
+
+    """
+
+  expect_survey(file, "--classes 1 --min-area 1", warned(report, [joined_warning(3, 4)]))
+}

@@ -754,3 +754,41 @@ test "ditto marks that swallow a cell are warned of" with scenarios {
 
   expect_survey(file, "--classes 1 --min-area 1", warned(report, [joined_warning(3, 4)]))
 }
+
+type Breaks = Int where 0 <= it <= 2
+
+// How a header or a cell is written: what's skipped above it, and the line breaks in two notes.
+data Writing { has_gap: Bool, first_note: Breaks, last_note: Breaks }
+type Writings = List<Writing> where it.size <= 5
+
+test "each header or cell that's written over several lines is warned of, before any level" (
+  header: Writing,
+  cells: Writings,
+  is_crlf: Bool,
+  is_export: Bool,
+) with scenarios {
+  var records: List<(Text, Writing)> = [("column,row,nitrogen,phosphorus,potassium", header)]
+  for at, writing in cells { records.push(("{at + 1},1,10,,", writing)) }
+
+  var file = "", warnings = List<Text>()
+  for (values, writing) in records {
+    // These three lines have no value, so they're neither a header nor a cell.
+    if writing.has_gap { file += "\n\"\n\",,\n" }
+
+    first = file.count("\n") + 1
+    file += "\"{"a \"\"b\"\",\n".repeat(writing.first_note)}\",{values}"
+    file += ", \"{"\n".repeat(writing.last_note)}\" \n"
+    last = file.count("\n")
+    if last > first { warnings.push(joined_warning(first, last)) }
+  }
+
+  file += ",1,2,10,50,1,\n,2,2,10,1,1,\n,3,2,99,1,5,"
+  warnings.push(wild_warning("nitrogen", "99", "column 3, row 2", "10"))
+  warnings.push(wild_warning("phosphorus", "50", "column 1, row 2", "1"))
+  warnings.push(wild_warning("potassium", "5", "column 3, row 2", "1"))
+  with_tool(() => {
+    write_file("field.csv", file.replace("\n", if is_crlf { "\r\n" } else { "\n" }))
+    result = run_command(if is_export { "--survey field.csv --csv" } else { "--survey field.csv" })
+    expect result == warned(result.stdout, warnings)
+  })
+}

@@ -48,6 +48,7 @@ None.
 - `3.0` isn't a whole number. It's refused as a column or a row, as it is for `--width` or in a move.
 - A survey's lines are counted from 1, with the header, blank lines and line breaks inside quotes.
   A cell that's written over several lines is named by the first, unless a quote is at fault.
+- Lines that a quote joins get no warning if they hold no value, since they're no cell or header.
 - A level may have an exponent, as in `1.5E+02`, but no decimal comma or thousands separator.
 - A survey is read as UTF-8. Other bytes do no harm in a column that's ignored.
 - A survey's values are separated by commas, and a quote or a CR out of place makes a line malformed.

@@ -129,7 +129,16 @@ its zone's number and class as in the table, and its own levels.
 
 ## Warnings
 A warning is one line on standard error, after the report or the export. It never changes them or
-the exit code. A refused run and a synthetic field give none.
+the exit code. Those on lines come first, in the file's order, and then nitrogen, phosphorus and
+potassium. A refused run and a synthetic field give none.
+
+**A cell or header that's written over several lines** gets one. A quoted note may run on like that,
+but so does a lone `"` that's typed as a ditto mark. Any cells that it swallows are left out of the
+field.
+
+```
+soil-zones: warning: a quote joined lines 3 to 4, so they were read as one
+```
 
 **A wild reading,** such as one with a slipped decimal point, can flatten the map. The program can't
 tell a slip from a real hot spot, so it keeps the reading. It warns once for each nutrient whose

@@ -1,7 +1,7 @@
 import random
 
 fn surveyed(lines: Str) -> Field? {
-  Field.surveyed(survey_file.read("column,row,nitrogen,phosphorus,potassium\n{lines}"))
+  Field.surveyed(survey_file.read("column,row,nitrogen,phosphorus,potassium\n{lines}").cells)
 }
 
 test "each nutrient is filled from its own samples, and cells are put in reading order" {

@@ -9,7 +9,7 @@ import ./moving { Move }
 import ./plan
 import ./report
 import ./soil { Layer, Layers, Nutrient }
-import ./survey_file
+import ./survey_file { Survey }
 import ./wild
 
 type MinArea = Int where it >= 1
@@ -79,8 +79,8 @@ spec fn Options.is_synthetic_output(self, text: [u8]) -> Bool {
 }
 
 spec fn Options.is_survey_output(self, file: [u8], text: [u8]) -> Bool {
-  survey_file.read(file) returns cells
-    and Field.surveyed(cells) is some(field)
+  survey_file.read(file) returns survey
+    and Field.surveyed(survey.cells) is some(field)
     and @is_output_of(field, text)
 }
 
@@ -106,6 +106,11 @@ fn print_output(text: Str) -> u8 {
   }
 
   0
+}
+
+fn warnings_for(survey: Survey) -> List<Text> {
+  wild_readings = Nutrient.all.filter_map(nutrient => wild.find(survey.cells, nutrient))
+  survey.joined.map(lines => "{lines}") + wild_readings.map(reading => "{reading}")
 }
 
 // There can be a great many, so they're written all at once.
@@ -149,12 +154,9 @@ fn main() -> u8 {
   var warnings = List<Text>()
   field = if options.survey is some(name) {
     file = io.read(name.path()) catch e { return refuse("can't read the survey: {e}") }
-    cells = survey_file.read(file) catch e { return refuse("{e}") }
-    for nutrient in Nutrient.all {
-      if wild.find(cells, nutrient) is some(reading) { warnings.push("{reading}") }
-    }
-
-    Field.surveyed(cells) else return refuse("the survey has no measured level")
+    survey = survey_file.read(file) catch e { return refuse("{e}") }
+    warnings = warnings_for(survey)
+    Field.surveyed(survey.cells) else return refuse("the survey has no measured level")
   } else {
     grid = options.grid()
       else return cli.report(cli.invalid("soil-zones", "--width times --height is too many cells"))

@@ -686,7 +686,7 @@ test "just the nutrients with a level over four times their median are warned of
 }
 
 test "a run that's refused gives no warning" with scenarios {
-  file = survey_of("1,1,1,, 2,1,1,, 4,1,9,,")
+  file = survey_of("1,1,1,, 2,1,1,,") + "4,1,9,,\"\n\"\n"
   message = """
     the field is in several pieces, and each needs at least 2 cells:
       the piece at column 4, row 1 has 1 cell

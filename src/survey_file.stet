@@ -15,22 +15,44 @@ pub BadLine is Shown {
   fn text(self) -> Text { "line {@line}: {@problem}" }
 }
 
+// A cell or a header that's written over several lines. That may be a long note, or else stray
+// quotes that have swallowed other cells.
+pub data JoinedLines { first: Size, last: Int }
+
+pub JoinedLines is Shown {
+  fn text(self) -> Text {
+    "a quote joined lines {@first} to {@last}, so they were read as one"
+  }
+}
+
+// `joined` is in the file's order.
+pub data Survey { cells: Map<Place, Readings>, joined: List<JoinedLines> }
+
 // Fails at the first line that's wrong.
-pub fn read(file: [u8]) -> Map<Place, Readings> {
+pub fn read(file: [u8]) -> Survey {
   // A spreadsheet may save notes in another encoding, and they're in columns that are ignored.
   text = csv.repair(file.utf8_lossy(), ',', csv.Leniency { trim_around_quotes: true })
   var lines = csv.reader(text, ',')
   if not next_with_values(edit lines) { fail BadLine { line: 1, problem: "there's no header" } }
 
   header = Header.read(lines)
-  var cells = Map<Place, Readings>()
+  var cells = Map<Place, Readings>(), joined = List<JoinedLines>()
+  record_if_joined(edit joined, lines)
   while next_with_values(edit lines) {
     (place, readings) = header.read_cell(lines)
     if cells.has(place) { fail bad_line(lines, "{place} is already listed") }
     cells[place] = readings
+    record_if_joined(edit joined, lines)
   }
 
-  cells
+  Survey { cells, joined }
+}
+
+fn record_if_joined(edit joined: List<JoinedLines>, lines: csv.Reader) {
+  breaks = lines.row.sum(value => value.bytes.count(byte => byte == '\n'))
+  if breaks > 0 {
+    joined.push(JoinedLines { first: lines.line, last: lines.line + breaks })
+  }
 }
 
 fn bad_line(lines: csv.Reader, problem: Str) -> BadLine { BadLine { line: lines.line, problem } }

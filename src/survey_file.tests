@@ -1,7 +1,7 @@
 const names = "column,row,nitrogen,phosphorus,potassium"
 
 fn only_cell(file: [u8]) -> (Place, Readings) {
-  [entry] = read(file).entry_list() else panic("it should have one cell")
+  [entry] = read(file).cells.entry_list() else panic("it should have one cell")
   (entry.key, entry.value)
 }
 

@@ -50,3 +50,12 @@ code=0
 "$PROGRAM" --survey survey.csv > out 2> err || code=$?
 [ "$code" = 2 ] && [ ! -s out ] && [ "$(grep -c 'has 1 cell$' err)" = 80000 ] \
   || { echo "the checkerboard wasn't refused in full"; exit 1; }
+
+# Every cell of a large survey has a note over two lines, and each gets its warning.
+awk 'BEGIN {
+  print "column,row,nitrogen,phosphorus,potassium,notes"
+  for (y = 1; y <= 1000; y++) for (x = 1; x <= 1000; x++) print x "," y "," x ",,,\"wet\nclay\""
+}' > survey.csv
+timeout 120 "$PROGRAM" --survey survey.csv > out 2> err
+awk '!index($0, "lines " 2 * NR " to " 2 * NR + 1 ",") { bad++ } END { exit bad > 0 || NR != 1000000 }' err \
+  || { echo "the long notes weren't each warned of"; exit 1; }

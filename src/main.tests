@@ -792,3 +792,27 @@ test "each header or cell that's written over several lines is warned of, before
     expect result == warned(result.stdout, warnings)
   })
 }
+
+test "a second survey is refused, even if it's the same one" with scenarios {
+  rest = each(
+    "--survey south.csv",
+    "--csv --survey=south.csv",
+    "--survey north.csv",
+    "--survey lost.csv --survey south.csv",
+  )
+
+  with_tool(() => {
+    write_file("north.csv", survey_of("1,1,10,20,170"))
+    write_file("south.csv", survey_of("1,2,30,25,190"))
+    expect run_command("--survey north.csv {rest}")
+      == refusal("--survey can't be given more than once (see --help)")
+  })
+}
+
+test "any other option may be repeated, and its last value is used" with scenarios {
+  twice = "--seed 2 --seed 3 --width 9 --width 4 --classes 1 --classes 2 --csv --csv"
+  with_tool(() => {
+    result = run_command(twice)
+    expect result.exit_code == 0 and result == run_command("--seed 3 --width 4 --classes 2 --csv")
+  })
+}

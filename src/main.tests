@@ -816,3 +816,30 @@ test "any other option may be repeated, and its last value is used" with scenari
     expect result.exit_code == 0 and result == run_command("--seed 3 --width 4 --classes 2 --csv")
   })
 }
+
+table Argument | words: Str            | is_survey: Bool {
+  spaced       | "--survey north.csv"  | true
+  joined       | "--survey=south.csv"  | true
+  lookalike    | "--survey=--survey=x" | true
+  classes      | "--classes 2"         | false
+  min_area     | "--min-area=1"        | false
+  csv          | "--csv"               | false
+}
+
+type Arguments = List<Argument> where it.size <= 6
+
+test "a command line is refused just if it names several surveys" (arguments: Arguments)
+    with scenarios {
+  with_tool(() => {
+    for name in ["north.csv", "south.csv", "--survey=x"] {
+      write_file(name, survey_of("1,1,10,20,170"))
+    }
+
+    result = run_command(arguments.map(argument => argument.words).join(" "))
+    if arguments.count(argument => argument.is_survey) > 1 {
+      expect result == refusal("--survey can't be given more than once (see --help)")
+    } else {
+      expect result.exit_code == 0
+    }
+  })
+}

@@ -55,6 +55,7 @@ None.
 - A warning gives levels in full, and not to two decimals. With a median of 0, any higher level gets
   one. Output that can't be written isn't a refusal, so its warnings are still given.
 - If several options clash with `--survey`, just the first in `--help`'s order is named.
+- If an option other than `--survey` or `--move` is repeated, its last value is used.
 - A move is well formed if it's three whole numbers, with no spaces. One with a 0, a negative or a
   huge number is refused for its cell or its zone, and is quoted as it was typed.
 - Only the first move that's refused is named, with the first reason that applies: its cell, its

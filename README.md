@@ -121,8 +121,8 @@ part in the classes. Its means show as `-`, and it stays blank in the export.
 area, and the message gives each such piece's area and first cell.
 
 **Also refused** are a file that can't be read, a bad header, a survey with no measured level, and
-`--survey` beside `--seed`, `--width`, `--height` or a layer. So is the first line that's malformed,
-has too many or too few values, has a bad value or repeats a cell.
+`--survey` given more than once or beside `--seed`, `--width`, `--height` or a layer. So is the first
+line that's malformed, has too many or too few values, has a bad value or repeats a cell.
 
 **The export** works for synthetic fields too. It has a line for each cell in reading order, with
 its zone's number and class as in the table, and its own levels.

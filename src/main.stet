@@ -94,6 +94,12 @@ spec fn Options.is_output_of(self, field: Field, text: [u8]) -> Bool {
     }
 }
 
+// `cli.read` keeps just the last value of an option, and would call a List repeatable in `--help`.
+// Once it has accepted the arguments, any that looks like this option is this option.
+fn survey_count() -> Int {
+  Env.args().count(argument => argument == "--survey" or argument.starts_with("--survey="))
+}
+
 fn refuse(reason: Str) -> u8 {
   io.print_error("soil-zones: {reason}")
   2
@@ -153,6 +159,10 @@ fn main() -> u8 {
   options = cli.read<Options>("soil-zones") catch e { return cli.report(e) }
   var warnings = List<Text>()
   field = if options.survey is some(name) {
+    if survey_count() > 1 {
+      return cli.report(cli.invalid("soil-zones", "--survey can't be given more than once"))
+    }
+
     file = io.read(name.path()) catch e { return refuse("can't read the survey: {e}") }
     survey = survey_file.read(file) catch e { return refuse("{e}") }
     warnings = warnings_for(survey)

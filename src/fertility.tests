@@ -1,5 +1,8 @@
+import random
+import ./field { Field }
 import ./grid
 import ./k_means { Levels, model_classes }
+import ./survey_file
 
 fn mixes_of(levels: [(Int, Int, Int)]) -> List<Mix> {
   levels.map(((n, p, k)) => Mix { nitrogen: F64(n), phosphorus: F64(p), potassium: F64(k) })
@@ -91,4 +94,76 @@ test "a field that's slow to settle stops after exactly 100 rounds" {
   classes = classify(mixes, 12)
   rounds = each(99, 100, 101)
   expect (classes == model_classes(levels_of(mixes), 12, rounds)) == (rounds == 100)
+}
+
+// One nutrient's samples in a field of up to 5 x 5, as 0, 1 or 2 steps above its lowest level. Each
+// has another opposite it, so that many blanks are equal.
+fn draw_steps(edit rng: random.Rng, area: Size) -> List<Int?> {
+  var steps: List<Int?> = List.filled(area, none)
+  for _ in 0..=rng.below(3) {
+    (cell, step) = (rng.below(area), rng.below(3))
+    steps[cell] = step
+    steps[area - 1 - cell] = if rng.below(2) == 0 { step } else { 2 - step }
+  }
+
+  steps
+}
+
+// A cell's steps by the rule for blanks, as an exact fraction in its lowest terms.
+fn exact_steps(steps: [Int?], width: Size, cell: Size) -> (Int, Int) {
+  if steps[cell] is some(step) { return (step, 1) }
+
+  var samples = List<(Int, Int)>()
+  for other, entry in steps {
+    (x, y) = (other % width - cell % width, other / width - cell / width)
+    if entry is some(step) { samples.push((x * x + y * y, step)) }
+  }
+
+  fourth = samples.sorted()[min(3, samples.size - 1)].0
+  samples.retain(sample => sample.0 <= fourth)
+  whole = 32 * 9 * 25 * 13 * 17  // Every squared distance in the field divides this.
+  total = samples.sum(((distance, step)) => whole / distance * step)
+  weights = samples.sum(((distance, _)) => whole / distance)
+  (total / total.gcd(weights), weights / total.gcd(weights))
+}
+
+// The levels of the three steps, as they're typed.
+const scales: List<[Str; 3]> = [
+  ["10", "11.5", "13"],
+  ["10.1", "11.7", "13.3"],
+  ["0", "500000", "1000000"],
+  ["999999.1", "999999.4", "999999.7"],
+  ["0.001", "0.002", "0.003"],
+]
+
+fn expect_exact_mixes(edit rng: random.Rng, count: ClassCount) {
+  (width, height) = (Size(1 + rng.below(5)), Size(1 + rng.below(5)))
+  layers = List.filled_by(1 + rng.below(3), _ => draw_steps(edit rng, width * height))
+  typed = layers.map(steps => {
+    scale = scales[rng.below(scales.size)]
+    steps.map(entry => if entry is some(step) { "{scale[step]}" } else { "" })
+  })
+
+  var file = "column,row,potassium,nitrogen,phosphorus\n"
+  for cell in 0..width * height {
+    levels = List.filled_by(3, at => if at < typed.size { "{typed[at][cell]}" } else { "" })
+    file += "{cell % width + 1},{cell / width + 1},{levels.join(",")}\n"
+  }
+
+  surveyed = Field.surveyed(survey_file.read(file).cells) else panic("it has levels")
+  classes = classify(surveyed.mixes, count)
+  exact = List.filled_by(classes.size, cell => layers.map(steps => exact_steps(steps, width, cell)))
+  expect Set.of(classes).size == min(count, Set.of(exact).size)
+  for cell, mix in exact {
+    first = exact.find(mix) else panic("it's in the list")
+    expect classes[cell] == classes[first]
+  }
+}
+
+test "cells of one mix share a class, and there's a class for each mix if enough are asked for" (
+  seed: u64,
+  count: FewClasses,
+) {
+  var rng = random.new(seed)
+  for _ in 0..20 { expect_exact_mixes(edit rng, count) }
 }

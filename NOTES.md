@@ -24,6 +24,8 @@ None.
 10. A cell that no move names stays in the zone that merging gave it.
 11. A move never changes a cell's own levels or class.
 12. A warning never changes the report, the export or the exit code.
+13. A field never gets more classes than it has different mixes, whether its levels were typed or
+    filled in.
 
 ## Other rules
 - Zones are numbered from 1 before any merge, by their first cell in reading order. The neighbor
@@ -33,9 +35,11 @@ None.
 - Area is all that makes a zone large enough, so it can have a strip that's one cell wide.
 - Neighboring zones of one class stay apart if both are large enough.
 - Classes come from k-means, with each nutrient rescaled to its range across the field, so they
-  count equally however little one varies. It starts from the field's mean, and adds the cell that's
-  farthest from every center until there are enough. It stops when no cell moves, or after 100
-  rounds, without saying which.
+  count equally however little one varies, so long as that's more than the tolerance. It starts from
+  the field's mean, and adds the cell that's farthest from every center until there are enough. It
+  stops when no cell moves, or after 100 rounds, without saying which.
+- If rounding leaves cells of one mix in different classes, they all take the class of the first in
+  reading order. Levels that are joined by steps within the tolerance count as one there.
 - Classes are ranked by the sum of their rescaled means, and class 1 is the poorest.
 - A field with too few different mixes gets fewer classes than were asked for. The report gives the
   number that it has.

@@ -127,6 +127,12 @@ line that's malformed, has too many or too few values, has a bad value or repeat
 **The export** works for synthetic fields too. It has a line for each cell in reading order, with
 its zone's number and class as in the table, and its own levels.
 
+## Classes
+Cells with the same mix get the same class, so a field never gets more classes than it has different
+mixes, whether its levels were typed or filled in. Filling a blank rounds it slightly, so two levels
+count as the same if they differ by no more than one part in 10^13 (plus 1e-300 mg/kg). That's
+0.0000001 mg/kg at the highest level that's allowed.
+
 ## Warnings
 A warning is one line on standard error, after the report or the export. It never changes them or
 the exit code. Those on lines come first, in the file's order, and then nitrogen, phosphorus and

@@ -1,5 +1,6 @@
 // Groups cells into fertility classes by their nutrient mix, with k-means.
-import ./soil { Mix }
+import ./soil { Mix, Nutrient }
+import ./ties
 
 pub type ClassCount = Int where it >= 1
 
@@ -13,16 +14,25 @@ pub fn classify(mixes: [Mix], count: ClassCount) -> List<Size> {
   require not mixes.is_empty()
   claim result.size == mixes.size
 
-  points = normalized(mixes)
+  scale = Scale.of(mixes)
+  var points = mixes.map(mix => scale.point(mix)), centers = List<Mix>()
   var groups: List<List<Size>> = [List.filled_by(points.size, cell => Size(cell))]
   for _ in 0..max_rounds {
-    var centers = groups.map(cells => soil.mean(points, cells))
+    centers = groups.map(cells => soil.mean(points, cells))
     add_centers(edit centers, points, count)
     regrouped = group_by_nearest(points, centers)
     if regrouped == groups { break }
     groups = regrouped
   }
 
+  // Rounding may have parted cells that have the same mix, so they all follow the first. Doing this
+  // sooner would change how k-means breaks ties, and redraw fields that have nothing wrong.
+  for cells in group_by_mix(borderline_cells(points, centers, scale.slack), mixes) {
+    first = cells.min() else panic("a group has cells")
+    for cell in cells { points[cell] = points[first] }
+  }
+
+  groups = group_by_nearest(points, centers)
   var class_of = List.filled(points.size, Size(0))
   for class, cells in groups.sorted_by(cells => soil.mean(points, cells).total()) {
     for cell in cells { class_of[cell] = class }
@@ -32,19 +42,48 @@ pub fn classify(mixes: [Mix], count: ClassCount) -> List<Size> {
 }
 
 // Rescales each nutrient to run from 0 to 1 across the field, or else the one with the largest
-// numbers would decide the classes alone. A nutrient that doesn't vary becomes 0.
-fn normalized(mixes: [Mix]) -> List<Mix> {
+// numbers would decide the classes alone. A nutrient that doesn't vary has no span, and becomes 0.
+// `slack` is the three nutrients' tolerances, rescaled and added up.
+data Scale { low: Mix, span: Mix, slack: F64 }
+
+fn Scale.of(mixes: [Mix]) -> Scale {
   var low = mixes[0], high = mixes[0]
   for mix in mixes {
     low = low.combine(mix, (a, b) => min(a, b))
     high = high.combine(mix, (a, b) => max(a, b))
   }
 
-  mixes.map(mix => (mix - low).combine(high - low, (above, span) => if span > 0.0 {
-    above / span
-  } else {
-    0.0
-  }))
+  span = high.combine(low, (a, b) => if a - b > ties.tolerance(a) { a - b } else { 0.0 })
+  slack = high.combine(span, (level, whole) => share(ties.tolerance(level), whole)).total()
+  Scale { low, span, slack }
+}
+
+fn Scale.point(self, mix: Mix) -> Mix { (mix - @low).combine(@span, share) }
+
+fn share(amount: F64, span: F64) -> F64 {
+  if span > 0.0 { amount / span } else { 0.0 }
+}
+
+// Returns the cells that rounding could have sent to another center. It moves a squared distance by
+// at most twice the slack. There are usually none, which saves sorting a large field by its mixes.
+fn borderline_cells(points: [Mix], centers: [Mix], slack: F64) -> List<Size> {
+  var cells = List<Size>()
+  for cell, point in points {
+    reach = point.squared_distance(centers[nearest(point, centers)]) + 4.0 * slack
+    if centers.count(center => point.squared_distance(center) <= reach) > 1 { cells.push(cell) }
+  }
+
+  cells
+}
+
+// Groups the cells whose levels are all the same, but for rounding.
+fn group_by_mix(take cells: List<Size>, mixes: [Mix]) -> List<List<Size>> {
+  var groups: List<List<Size>> = [cells]
+  for nutrient in Nutrient.all {
+    groups = ties.split(groups, cell => mixes[cell].level(nutrient), ties.tolerance)
+  }
+
+  groups
 }
 
 // Adds the point that's farthest from every center as a new one, until there are `count`. That

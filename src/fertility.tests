@@ -38,6 +38,37 @@ test "a nutrient with a tiny range counts as much as any other" {
   expect classify(mixes.map(mix => mix / 1_000_000.0), 2) == [0, 0, 1, 1]
 }
 
+fn nitrogen_classes(levels: [F64], count: ClassCount) -> List<Size> {
+  classify(levels.map(nitrogen => Mix { ..Mix.zero(), nitrogen }), count)
+}
+
+test "levels are the same within one part in 10^13, whatever their size" {
+  level = each(1e-9, 0.01, 11.5, 400_000.0)
+  near = level * (1.0 + 0.9e-13)
+  apart = level * (1.0 + 3e-13)
+  expect nitrogen_classes([level, near, apart, 2.0 * level], 9) == [0, 0, 1, 2]
+  expect nitrogen_classes([level, near], 9) == [0, 0]
+}
+
+test "levels that are too tiny to be filled in exactly are all the same" {
+  expect nitrogen_classes([1e-320, 2e-320, 0.0], 3) == [0, 0, 0]
+}
+
+test "a nutrient that only varies by rounding plays no part in the classes" {
+  mixes = List.filled_by(4, cell => Mix {
+    nitrogen: F64(cell),
+    phosphorus: if cell % 2 == 0 { 0.3 } else { 0.1 + 0.2 },
+    potassium: 0.0,
+  })
+
+  expect classify(mixes, 2) == nitrogen_classes([0.0, 1.0, 2.0, 3.0], 2)
+}
+
+test "a slope keeps its classes, even if each step is within the tolerance" {
+  classes = nitrogen_classes(List.filled_by(2000, cell => 1000.0 + 5e-11 * F64(cell)), 4)
+  expect Set.of(classes).size == 4 and classes.is_sorted()
+}
+
 type Amount = Int where 0 <= it <= 6
 type FewClasses = Int where 1 <= it <= 9
 
@@ -62,7 +93,8 @@ test "each cell of a generated field is nearest to its own class's mean" (
   mixes =
     soil.generate(field, seed, soil.Layers { nitrogen: layer, phosphorus: layer, potassium: layer })
   classes = classify(mixes, count)
-  points = normalized(mixes)
+  scale = Scale.of(mixes)
+  points = mixes.map(mix => scale.point(mix))
   cells = List.filled_by(points.size, cell => Size(cell))
   means =
     List.filled_by(count, class => soil.mean(points, cells.filter(cell => classes[cell] == class)))

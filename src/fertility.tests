@@ -199,3 +199,56 @@ test "cells of one mix share a class, and there's a class for each mix if enough
   var rng = random.new(seed)
   for _ in 0..20 { expect_exact_mixes(edit rng, count) }
 }
+
+// A nutrient's lowest level and the size of its steps, in hundredths of a mg/kg.
+const ladders = [(0, 100), (1010, 70), (15_000, 10), (0, 16_000_000), (99_999_990, 1)]
+
+test "classes are ranked by their exact sums, then by nitrogen and then by phosphorus" (
+  first: (Amount, Amount),
+  rest: List<(Amount, Amount)>,
+  seed: u64,
+  count: FewClasses,
+) {
+  // Most cells have six steps in all, and each nutrient has a range of six, so most sums tie.
+  var rng = random.new(seed), steps: List<[Int; 3]> = [[6, 0, 0], [0, 6, 0], [0, 0, 6]]
+  for (n, p) in [first] + rest { steps.push([n, p, max(6 - n - p, 0)]) }
+  rng.shuffle(edit steps)
+
+  chosen = List.filled_by(3, _ => ladders[rng.below(ladders.size)])
+  mixes = steps.map(cell => {
+    levels = List.filled_by(3, at => F64(chosen[at].0 + chosen[at].1 * cell[at]) / 100.0)
+    Mix { nitrogen: levels[0], phosphorus: levels[1], potassium: levels[2] }
+  })
+
+  classes = classify(mixes, count)
+  members = List.filled_by(Set.of(classes).size, class => {
+    List.filled_by(steps.size, cell => cell).filter(cell => classes[cell] == class)
+  })
+
+  for class in 1..members.size {
+    (poorer, richer) = (members[class - 1], members[class])
+    expect rank_key(steps, poorer, richer.size) < rank_key(steps, richer, poorer.size)
+  }
+}
+
+// What a class is ranked by. To compare means exactly, each is multiplied by both classes' sizes.
+fn rank_key(steps: [[Int; 3]], cells: [Int], other_size: Int) -> (Int, Int, Int) {
+  totals = List.filled_by(3, at => other_size * cells.sum(cell => steps[cell][at]))
+  (totals.sum(), totals[0], totals[1])
+}
+
+test "classes still tie when their means are taken over many cells" {
+  mixes = mixes_of([(0, 70, 0), (10, 60, 0), (30, 40, 0), (60, 10, 0), (70, 0, 0)])
+  many = List.filled_by(100_000, cell => mixes[cell % 5])
+  expect classify(many, 5)[..5] == [0, 1, 2, 3, 4]
+}
+
+test "the least that a lab could report still ranks classes by their sums" {
+  mixes = [
+    Mix { nitrogen: 0.0, phosphorus: 1_000_000.0, potassium: 0.0 },
+    Mix { nitrogen: 500_000.0, phosphorus: 499_999.999, potassium: 0.0 },
+    Mix { nitrogen: 1_000_000.0, phosphorus: 0.0, potassium: 0.0 },
+  ]
+
+  expect classify(mixes, 3) == [1, 0, 2]
+}

@@ -40,7 +40,6 @@ None.
   stops when no cell moves, or after 100 rounds, without saying which.
 - If rounding leaves cells of one mix in different classes, they all take the class of the first in
   reading order. Levels that are joined by steps within the tolerance count as one there.
-- Classes are ranked by the sum of their rescaled means, and class 1 is the poorest.
 - A field with too few different mixes gets fewer classes than were asked for. The report gives the
   number that it has.
 - A zone's class in the table is the commonest among its cells, or the poorest of those that tie.

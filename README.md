@@ -133,6 +133,11 @@ mixes, whether its levels were typed or filled in. Filling a blank rounds it sli
 count as the same if they differ by no more than one part in 10^13 (plus 1e-300 mg/kg). That's
 0.0000001 mg/kg at the highest level that's allowed.
 
+Classes are ranked by the sum of their mean levels, with each nutrient rescaled to its range across
+the field, and class 1 is the poorest. Those whose sums tie are ranked by their mean nitrogen, and
+then by phosphorus, lowest first. Means have the same tolerance as levels. Two sums tie if they differ
+by no more than the tolerance of each nutrient's highest level, rescaled and added up.
+
 ## Warnings
 A warning is one line on standard error, after the report or the export. It never changes them or
 the exit code. Those on lines come first, in the file's order, and then nitrogen, phosphorus and

@@ -1,4 +1,5 @@
 // Groups cells into fertility classes by their nutrient mix, with k-means.
+import math
 import ./soil { Mix, Nutrient }
 import ./ties
 
@@ -34,11 +35,30 @@ pub fn classify(mixes: [Mix], count: ClassCount) -> List<Size> {
 
   groups = group_by_nearest(points, centers)
   var class_of = List.filled(points.size, Size(0))
-  for class, cells in groups.sorted_by(cells => soil.mean(points, cells).total()) {
-    for cell in cells { class_of[cell] = class }
+  for class, group in ranking(groups.map(cells => precise_mean(mixes, cells)), scale) {
+    for cell in groups[group] { class_of[cell] = class }
   }
 
   class_of
+}
+
+// Returns the means' positions from the poorest: by their rescaled sums, then by nitrogen, and then
+// by phosphorus.
+fn ranking(means: [Mix], scale: Scale) -> List<Size> {
+  var ranks: List<List<Size>> = [List.filled_by(means.size, at => Size(at))]
+  ranks = ties.split(ranks, at => scale.point(means[at]).total(), _ => scale.slack)
+  ranks = ties.split(ranks, at => means[at].nitrogen, ties.tolerance)
+  ranks = ties.split(ranks, at => means[at].phosphorus, ties.tolerance)
+  ranks.flat_map(tied => tied)
+}
+
+// Over many cells, `soil.mean` loses more to rounding than the tolerance allows.
+fn precise_mean(mixes: [Mix], cells: [Size]) -> Mix {
+  Mix {
+    nitrogen: math.exact_sum(cells.map(cell => mixes[cell].nitrogen)),
+    phosphorus: math.exact_sum(cells.map(cell => mixes[cell].phosphorus)),
+    potassium: math.exact_sum(cells.map(cell => mixes[cell].potassium)),
+  } / F64(cells.size)
 }
 
 // Rescales each nutrient to run from 0 to 1 across the field, or else the one with the largest

@@ -28,12 +28,14 @@ pub fn classify(mixes: [Mix], count: ClassCount) -> List<Size> {
 
   // Rounding may have parted cells that have the same mix, so they all follow the first. Doing this
   // sooner would change how k-means breaks ties, and redraw fields that have nothing wrong.
-  for cells in group_by_mix(borderline_cells(points, centers, scale.slack), mixes) {
+  alike = group_by_mix(borderline_cells(points, centers, scale.slack), mixes)
+  for cells in alike {
     first = cells.min() else panic("a group has cells")
     for cell in cells { points[cell] = points[first] }
   }
 
-  groups = group_by_nearest(points, centers)
+  if not alike.is_empty() { groups = group_by_nearest(points, centers) }
+
   var class_of = List.filled(points.size, Size(0))
   for class, group in ranking(groups.map(cells => precise_mean(mixes, cells)), scale) {
     for cell in groups[group] { class_of[cell] = class }

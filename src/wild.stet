@@ -15,11 +15,14 @@ pub WildReading is Shown {
 // Returns the nutrient's highest measured level, if that's more than four times their median.
 pub fn find(cells: Map<Place, Readings>, nutrient: Nutrient) -> WildReading? {
   at = Int(nutrient)
-  levels = cells.filter_map((_, readings) => readings[at]).sorted()
-  level = try levels.last()
-  median = levels[levels.size / 2]
-  if level <= 4.0 * median { return none }
+  levels = cells.filter_map((_, readings) => readings[at])
+  level = try levels.max()
 
+  // It's over four times the median just if it's over four times most of the levels. So only a
+  // nutrient that gets a warning has to be sorted.
+  if levels.count(each => level > 4.0 * each) <= levels.size / 2 { return none }
+
+  median = levels.sorted()[levels.size / 2]
   places = cells.filter_map((place, readings) => if readings[at] == level { place } else { none })
   place = places.min() else panic("the level came from a cell")
   WildReading { nutrient, level, place, median }

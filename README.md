@@ -216,6 +216,9 @@ For any cells that have been read from a survey:
 - A measured level is never changed, and the counts of measured cells are right.
 - A blank is the weighted mean of just its nearest measured cells, as described above. It's never
   outside their range, even by rounding.
+- A nutrient is found to have a wild reading just if one of its levels is more than four times their
+  median. The one that's picked is its highest measured level, in the first cell that has it.
+  Gathering the levels for the median, and turning that reading into a warning, are only tested.
 
 Of the command:
 - The report or the export is made from the options and the survey that were read and nothing else,
@@ -224,6 +227,8 @@ Of the command:
   that write fails, the exit code is 1.
 - A refused survey or move exits with 2, and prints nothing on standard output. That a good survey
   is never refused is only tested.
+- Warnings only come after the output, so a refused run has none. If the output was written, the
+  exit code is 0, with or without warnings.
 
 These proofs start from the cells that were read, and stop at the values that the output is written
 from. They don't cover its text, where every level and mean is rounded to two decimals, even a
@@ -237,14 +242,18 @@ blank loses to rounding.
   move is given. That zones keep their letters.
 - Reading a survey's CSV: which lines are refused, by what number, and that their order doesn't
   change the cells that are read.
+- The warnings' text and order, which lines a quote joined, and that a synthetic field has none.
 - That a blank nutrient plays no part in the classes.
 - Speed. Surveys of one to four million cells go through the built program, with a time limit, and so
   do 5,000 moves in a million cells.
 - The layers.
 - The grouping into classes and its limit of 100 rounds, which are compared with a plain k-means.
+- That cells of one mix share a class, that there are no more classes than mixes, and how classes are
+  ranked. Drawn fields are compared with exact fractions.
 - That a saved seed still gives its field after the program has been changed. The tests run the
   examples above, a few other seeds and a field of a million cells against their saved output.
-- Reading the options and the moves, the defaults, and exit codes 0, 2 and 102.
-- That reading a survey, filling its blanks, the layers, the classes, the moves, the summaries and
-  the output's text never crash. Their indexes and whole-number sums are proved or else checked as
-  the program runs, where a slip exits with 101.
+- Reading the options and the moves, the defaults, refusing a second `--survey`, and exit codes 2 and
+  102.
+- That reading a survey, filling its blanks, the warnings, the layers, the classes, the moves, the
+  summaries and the output's text never crash. Their indexes and whole-number sums are proved or else
+  checked as the program runs, where a slip exits with 101.

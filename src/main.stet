@@ -156,6 +156,11 @@ fn main() -> u8 {
   // A refusal prints nothing.
   claim io.write_stdout never called or result != 2
 
+  // Warnings only follow the output, so a refusal has none. Output that's written is a success,
+  // whatever was warned of.
+  claim before warn(_) { io.write_stdout called }
+  claim if io.write_stdout returned _ { result == 0 }
+
   options = cli.read<Options>("soil-zones") catch e { return cli.report(e) }
   var warnings = List<Text>()
   field = if options.survey is some(name) {

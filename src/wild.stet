@@ -14,16 +14,72 @@ pub WildReading is Shown {
 
 // Returns the nutrient's highest measured level, if that's more than four times their median.
 pub fn find(cells: Map<Place, Readings>, nutrient: Nutrient) -> WildReading? {
-  at = Int(nutrient)
-  levels = cells.filter_map((_, readings) => readings[at])
+  claim (result is not none)
+    == any level in measured(cells, nutrient) { level > 4.0 * median(measured(cells, nutrient)) }
+
+  // It names the highest level that was measured, and the first cell that has it.
+  claim if result is some(wild) {
+    wild.nutrient == nutrient
+      and cells.get(wild.place) is some(own)
+      and own[Int(nutrient)] == wild.level
+      and every place, readings in cells {
+        if readings[Int(nutrient)] is some(level) {
+          level < wild.level or (level == wild.level and wild.place <= place)
+        }
+      }
+  }
+
+  levels = measured(cells, nutrient)
   level = try levels.max()
+  if not is_wild(level, levels) { return none }
 
-  // It's over four times the median just if it's over four times most of the levels. So only a
-  // nutrient that gets a warning has to be sorted.
-  if levels.count(each => level > 4.0 * each) <= levels.size / 2 { return none }
-
-  median = levels.sorted()[levels.size / 2]
-  places = cells.filter_map((place, readings) => if readings[at] == level { place } else { none })
+  places = cells.keys().filter(place => cells[place][Int(nutrient)] == level)
   place = places.min() else panic("the level came from a cell")
-  WildReading { nutrient, level, place, median }
+  WildReading { nutrient, level, place, median: median(levels) }
+}
+
+fn measured(cells: Map<Place, Readings>, nutrient: Nutrient) -> List<Level> {
+  claim every _, readings in cells {
+    if readings[Int(nutrient)] is some(level) { result.has(level) }
+  }
+
+  cells.filter_map((_, readings) => readings[Int(nutrient)])
+}
+
+// With an even count, it's the higher of the middle two.
+fn median(levels: [Level]) -> Level {
+  require not levels.is_empty()
+
+  levels.sorted()[levels.size / 2]
+}
+
+// Counting is quicker than sorting for the median.
+fn is_wild(level: Level, levels: [Level]) -> Bool {
+  require not levels.is_empty()
+  claim result == (level > 4.0 * median(levels))
+
+  spec ordered = levels.sorted()
+  proof permutation_filter(ordered, levels, each => level > 4.0 * each)
+  prove every at in 1..ordered.size {
+    if level > 4.0 * ordered[at] { level > 4.0 * ordered[at - 1] }
+  }
+
+  proof count_reaches(ordered, levels.size / 2, each => level > 4.0 * each)
+  levels.count(each => level > 4.0 * each) > levels.size / 2
+}
+
+// If the levels that pass a test come first, their count says whether the one at `at` is among
+// them.
+proof fn count_reaches(levels: [Level], at: Int, passes: fn(Level) -> Bool) {
+  require 0 <= at < levels.size
+  require every each in 1..levels.size {
+    if passes(levels[each]) { passes(levels[each - 1]) }
+  }
+
+  claim (levels.count(passes) > at) == passes(levels[at])
+
+  if levels.size > 1 {
+    count_reaches(levels[..levels.size - 1], min(at, levels.size - 2), passes)
+    count_reaches(levels[..levels.size - 1], levels.size - 2, passes)
+  }
 }

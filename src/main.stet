@@ -9,8 +9,8 @@ import ./moving { Move }
 import ./plan
 import ./report
 import ./soil { Layer, Layers, Nutrient }
-import ./survey_file { Survey }
-import ./wild
+import ./survey_file { JoinedLines, Survey }
+import ./wild { WildReading }
 
 type MinArea = Int where it >= 1
 
@@ -114,15 +114,23 @@ fn print_output(text: Str) -> u8 {
   0
 }
 
-fn warnings_for(survey: Survey) -> List<Text> {
-  wild_readings = Nutrient.all.filter_map(nutrient => wild.find(survey.cells, nutrient))
-  survey.joined.map(lines => "{lines}") + wild_readings.map(reading => "{reading}")
+data Warnings { joined: List<JoinedLines> = [], wild: List<WildReading> = [] }
+
+fn Warnings.of(survey: Survey) -> Warnings {
+  Warnings {
+    joined: survey.joined,
+    wild: Nutrient.all.filter_map(nutrient => wild.find(survey.cells, nutrient)),
+  }
 }
 
-// There can be a great many, so they're written all at once.
-fn warn(warnings: [Text]) {
-  if warnings.is_empty() { return }
-  io.print_error(warnings.map(warning => "soil-zones: warning: {warning}").join("\n"))
+// There can be millions, so they're written all at once.
+fn warn(warnings: Warnings) {
+  var text = ""
+  for lines in warnings.joined { text += "soil-zones: warning: {lines}\n" }
+  for reading in warnings.wild { text += "soil-zones: warning: {reading}\n" }
+
+  // If this fails there's nowhere to say so, and it mustn't change the exit code.
+  _ = Stderr.write(text)
 }
 
 fn main() -> u8 {
@@ -162,7 +170,7 @@ fn main() -> u8 {
   claim if io.write_stdout returned _ { result == 0 }
 
   options = cli.read<Options>("soil-zones") catch e { return cli.report(e) }
-  var warnings = List<Text>()
+  var warnings = Warnings {}
   field = if options.survey is some(name) {
     if survey_count() > 1 {
       return cli.report(cli.invalid("soil-zones", "--survey can't be given more than once"))
@@ -170,7 +178,7 @@ fn main() -> u8 {
 
     file = io.read(name.path()) catch e { return refuse("can't read the survey: {e}") }
     survey = survey_file.read(file) catch e { return refuse("{e}") }
-    warnings = warnings_for(survey)
+    warnings = Warnings.of(survey)
     Field.surveyed(survey.cells) else return refuse("the survey has no measured level")
   } else {
     grid = options.grid()

@@ -33,8 +33,22 @@ pub fn find(cells: Map<Place, Readings>, nutrient: Nutrient) -> WildReading? {
   level = try levels.max()
   if not is_wild(level, levels) { return none }
 
-  places = cells.keys().filter(place => cells[place][Int(nutrient)] == level)
-  place = places.min() else panic("the level came from a cell")
+  var first: Place? = none
+  for place, readings in cells {
+    invariant if first is some(found) {
+      cells.get(found) is some(own) and own[Int(nutrient)] == level
+    }
+
+    invariant every other, own in cells {
+      if not _rest.has(other) and own[Int(nutrient)] == level {
+        first is some(found) and found <= other
+      }
+    }
+
+    if readings[Int(nutrient)] == level { first = min(first else place, place) }
+  }
+
+  place = first else panic("the level came from a cell")
   WildReading { nutrient, level, place, median: median(levels) }
 }
 

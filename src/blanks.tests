@@ -1,5 +1,5 @@
 import random
-import ./pictures { grid_of, picture_of, speckle_with_holes }
+import ./pictures { grid_of, picture_of, rectangle, speckle_with_holes }
 
 // Fills a picture in which a digit is a measured level, and a dash is a blank.
 fn filled_picture(rows: [Str]) -> List<F64> {
@@ -24,12 +24,13 @@ test "a fifth sample counts only if it's as near as the fourth" {
 
 test "equal levels fill a field with exactly that level" {
   level: Level = each(0.1, 150.1, 999_999.99, 1_000_000.0, 5e-324)
-  grid = Grid.of(9, 7) else panic("too large")
+  grid = rectangle(9, 7)
   measured = List.filled_by(63, cell => if cell % 11 == 0 { some(level) } else { none })
   expect filled(grid, measured).all(each => each == level)
 }
 
-// The ticket's rule, one blank at a time. A sample is its squared distance and its level.
+// A blank comes from its four nearest samples and any others as near as the fourth, or from all if
+// there are fewer. Each is returned as its squared distance and its level.
 fn model_sources(width: Int, squares: [Int], measured: [Level?], square: Int) -> List<(Int, F64)> {
   var samples = List<(Int, F64)>()
   for cell, other in squares {

@@ -1,7 +1,7 @@
 import random
 import ./field { Field }
-import ./grid
 import ./k_means { Levels, model_classes }
+import ./pictures { rectangle }
 import ./survey_file
 
 fn mixes_of(levels: [(Int, Int, Int)]) -> List<Mix> {
@@ -89,7 +89,7 @@ test "each cell of a generated field is nearest to its own class's mean" (
   count: FewClasses,
 ) {
   layer = soil.Layer { low: 10.0, high: 50.0, patch_size: 8 }
-  field = grid.Grid.of(12, 9) else panic("too large")
+  field = rectangle(12, 9)
   mixes =
     soil.generate(field, seed, soil.Layers { nitrogen: layer, phosphorus: layer, potassium: layer })
   classes = classify(mixes, count)

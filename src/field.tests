@@ -1,8 +1,7 @@
 import random
+import ./survey_text { header }
 
-fn surveyed(lines: Str) -> Field? {
-  Field.surveyed(survey_file.read("column,row,nitrogen,phosphorus,potassium\n{lines}").cells)
-}
+fn surveyed(lines: Str) -> Field? { Field.surveyed(survey_file.read("{header}\n{lines}").cells) }
 
 test "each nutrient is filled from its own samples, and cells are put in reading order" {
   field = surveyed("4,2,5,,\n1,2,0,30,\n2,2,,,\n2,1,,10,\n") else panic("it has levels")

@@ -1,9 +1,7 @@
-import ./pictures { grid_of }
-
-fn grid(width: Length, height: Length) -> Grid { Grid.of(width, height) else panic("too large") }
+import ./pictures { grid_of, rectangle }
 
 test "neighbors share an edge, and rows don't wrap around" {
-  field = grid(3, 3)
+  field = rectangle(3, 3)
   expect field.neighbors(4) == [1, 3, 5, 7]
   expect field.neighbors(0) == [1, 3]
   expect field.neighbors(2) == [1, 5]
@@ -12,9 +10,9 @@ test "neighbors share an edge, and rows don't wrap around" {
 }
 
 test "fields that are one cell across" {
-  expect grid(1, 1).neighbors(0).is_empty()
-  expect grid(1, 3).neighbors(1) == [0, 2]
-  expect grid(3, 1).neighbors(1) == [0, 2]
+  expect rectangle(1, 1).neighbors(0).is_empty()
+  expect rectangle(1, 3).neighbors(1) == [0, 2]
+  expect rectangle(3, 1).neighbors(1) == [0, 2]
 }
 
 test "a field whose cells can't be counted is refused" {

@@ -1,6 +1,7 @@
 // These tests run the real main on a simulated machine.
 import random
 import server/scenarios { CommandResult, run_command, start_command, write_file }
+import ./survey_text { header, survey_of }
 
 fn with_tool(scene: fn()) { scenarios.run(main, autostart: false, scene) }
 
@@ -133,11 +134,6 @@ test "a report that can't be written exits with 1, and says so" with scenarios {
   })
 }
 
-// A survey with the usual header, and a line for each word of `cells`.
-fn survey_of(cells: Str) -> Text {
-  "column,row,nitrogen,phosphorus,potassium\n" + cells.words().map(cell => "{cell}\n").join("")
-}
-
 fn expect_survey(file: Str, options: Str, expected: CommandResult) {
   with_tool(() => {
     write_file("field.csv", file)
@@ -264,7 +260,7 @@ test "a survey with a small piece is refused" with scenarios {
 }
 
 test "a survey that repeats a cell is refused by its line" with scenarios {
-  file = "column,row,nitrogen,phosphorus,potassium\n1,1,10,12,100\n\n2,1,21,30,190\n1,1,,,\n"
+  file = "{header}\n1,1,10,12,100\n\n2,1,21,30,190\n1,1,,,\n"
   expect_survey(file, "--min-area 1", refusal("line 5: column 1, row 1 is already listed"))
 }
 
@@ -762,12 +758,12 @@ data Writing { has_gap: Bool, first_note: Breaks, last_note: Breaks }
 type Writings = List<Writing> where it.size <= 5
 
 test "each header or cell that's written over several lines is warned of, before any level" (
-  header: Writing,
+  top: Writing,
   cells: Writings,
   is_crlf: Bool,
   is_export: Bool,
 ) with scenarios {
-  var records: List<(Text, Writing)> = [("column,row,nitrogen,phosphorus,potassium", header)]
+  var records: List<(Text, Writing)> = [(header, top)]
   for at, writing in cells { records.push(("{at + 1},1,10,,", writing)) }
 
   var file = "", warnings = List<Text>()

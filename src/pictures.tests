@@ -1,15 +1,18 @@
+// Builds small fields for tests, mostly from pictures that have a mark for each square.
 import random
-import ./grid { Grid, Place }
+import ./grid { Grid, Length, Place }
 import ./moving { Move }
 import ./plan { Plan, delineate }
 import ./soil { Mix }
 import ./zones { Zoning }
 
+pub fn rectangle(width: Length, height: Length) -> Grid {
+  Grid.of(width, height) else panic("too large")
+}
+
 // The shape of a picture in which a dot is outside the field.
 pub fn grid_of(rows: [Str]) -> Grid {
-  if rows.all(row => not row.has('.')) {
-    return Grid.of(rows[0].size, rows.size) else panic("too large")
-  }
+  if rows.all(row => not row.has('.')) { return rectangle(rows[0].size, rows.size) }
 
   var places = List<Place>()
   for row, marks in rows {

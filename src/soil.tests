@@ -1,9 +1,9 @@
+import ./pictures { rectangle }
+
 const layer = Layer { low: 10.0, high: 50.0, patch_size: 20 }
 const alike = Layers { nitrogen: layer, phosphorus: layer, potassium: layer }
 
-fn field(seed: u64, layers: Layers) -> List<Mix> {
-  generate(Grid.of(30, 20) else panic("too large"), seed, layers)
-}
+fn field(seed: u64, layers: Layers) -> List<Mix> { generate(rectangle(30, 20), seed, layers) }
 
 test "a seed repeats its field, and another seed doesn't" {
   expect field(1, alike) == field(1, alike)
@@ -47,7 +47,7 @@ test "a layer's peaks are about its patch size apart, however long the field is"
   patch_size = each(10, 100, 1000)
   long = Layer { ..layer, patch_size }
   (width, height) = each((40 * patch_size, 1), (1, 40 * patch_size))
-  strip = Grid.of(width, height) else panic("too large")
+  strip = rectangle(width, height)
   levels = generate(strip, 1, Layers { ..alike, nitrogen: long }).map(mix => mix.nitrogen)
   rises = List.filled_by(levels.size - 1, at => at).count(at => levels[at] < 30.0 <= levels[at + 1])
   expect 20 <= rises <= 60

@@ -1,6 +1,6 @@
 import random
 import ./field { Field }
-import ./k_means { Levels, model_classes }
+import ./class_model { Levels, model_classes }
 import ./pictures { rectangle }
 import ./survey_file
 

@@ -1,5 +1,5 @@
 import random
-import ./model { ModelMerge, model_zones }
+import ./zoning_model { ModelMerge, model_zones }
 import ./pictures { picture_of, speckle_with_holes, zoning_of }
 
 // Returns each merge as the zone that went and the zone that took it.

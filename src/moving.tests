@@ -1,6 +1,6 @@
 import random
 import ./merging
-import ./model { model_move }
+import ./zoning_model { model_move }
 import ./pictures { move_of, picture_of, speckle_with_holes, zoning_of }
 
 test "a move is a column, a row and a zone, each counted from 1" {

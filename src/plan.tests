@@ -1,5 +1,5 @@
 import random
-import ./model { model_zones }
+import ./zoning_model { model_zones }
 import ./pictures { move_of, picture_of, plan_of, speckle_with_holes }
 
 fn mix(nitrogen: F64) -> Mix {

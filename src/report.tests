@@ -1,5 +1,5 @@
 import random
-import ./model { ModelMerge, model_zones }
+import ./zoning_model { ModelMerge, model_zones }
 import ./pictures { move_of, picture_of, plan_of, speckle_with_holes }
 
 fn report_of(rows: [Str], min_area: Int) -> Text { render(plan_of(rows, min_area), :synthetic) }

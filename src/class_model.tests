@@ -1,5 +1,5 @@
-// A slow, plain version of the rules for classes. It's written from NOTES.md, and calls none of the
-// code.
+// A slow, plain version of the rules for classes. It's written from NOTES.md and README.md, and
+// calls none of the code.
 
 // A cell's nitrogen, phosphorus and potassium.
 pub type Levels = [F64; 3]

@@ -3,125 +3,30 @@ import random
 import server/scenarios { CommandResult, run_command, start_command, write_file }
 import ./survey_text { header, survey_of }
 
-fn with_tool(scene: fn()) { scenarios.run(main, autostart: false, scene) }
+pub fn with_tool(scene: fn()) { scenarios.run(main, autostart: false, scene) }
 
-test "flat layers give one zone, with each nutrient in its own column" with scenarios {
-  expected = """
-    Field: 3 x 2, 6 cells
-    Fertility classes: 1 (class 1 is the poorest)
-    Minimum zone area: 25 cells (the whole field is smaller, so it's one zone)
-    Zones: 1 before merging, 1 after
-
-    Zone map
-    A A A
-    A A A
-
-    Zones (area in cells, mean nutrients in mg/kg)
-    Map  Zone  Area  Class  Nitrogen  Phosphorus  Potassium
-    A       1     6      1     12.50       30.00     200.00
-
-    Merges
-    None.
-
-    """
-
-  with_tool(() => {
-    layers = "--nitrogen 12.5:12.5 --phosphorus 30:30 --potassium 200:200:5"
-    expect run_command("--width 3 --height 2 {layers}") == CommandResult { stdout: expected }
-  })
-}
-
-const readme: Str = embed "../README.md"
-
-test "README.md's example prints just what it shows" with scenarios {
-  (_, some(example)) = readme.cut_text("$ tmp/main ") else panic("README.md has no example")
-  (arguments, some(rest)) = example.cut('\n') else panic("the example has no output")
-  (shown, _) = rest.cut_text("```")
-  with_tool(() => {
-    expect run_command(arguments) == CommandResult { stdout: shown }
-  })
-}
-
-test "README.md's survey prints just what it shows" with scenarios {
-  (_, some(rest)) = readme.cut_text("$ cat field.csv\n") else panic("README.md has no survey")
-  (example, _) = rest.cut_text("```")
-  [file, report, export] =
-    example.split_text("$ tmp/main ").map(part => "{part}") else panic("it should be run twice")
+pub fn expect_survey(file: Str, options: Str, expected: CommandResult) {
   with_tool(() => {
     write_file("field.csv", file)
-    for run in [report, export] {
-      (arguments, some(shown)) = run.cut('\n') else panic("the example has no output")
-      expect run_command(arguments) == CommandResult { stdout: shown }
-    }
+    expect run_command("--survey field.csv {options}") == expected
   })
 }
 
-// These are the means that the first version printed. If they change, every seed that a user has
-// saved gives another map.
-test "a saved seed still gives its field" with scenarios {
-  saved = [
-    ("0", "37.86       29.98     272.99"),
-    ("257", "35.90       35.33     126.37"),
-    ("4294967297", "18.16       43.58     238.33"),
-    ("18446744073709551615", "20.68       44.45     232.47"),
-  ]
-
-  with_tool(() => {
-    for (seed, means) in saved {
-      result = run_command("--seed {seed} --width 4 --height 3 --classes 1")
-      expect result.stdout.contains("  {means}\n")
-    }
-  })
+pub fn refusal(message: Str) -> CommandResult {
+  CommandResult { exit_code: 2, stderr: "soil-zones: {message}\n" }
 }
 
-test "an option that's left out has the default that README.md gives" with scenarios {
-  spelled_out = [
-    "--seed 1 --width 36 --height 18 --classes 4 --min-area 25",
-    "--nitrogen 5:45:20 --phosphorus 8:60:20 --potassium 80:300:20",
-  ]
-
-  with_tool(() => {
-    result = run_command("")
-    expect result.exit_code == 0 and result == run_command(spelled_out.join(" "))
-  })
+// What a run that succeeds prints, with these warnings.
+pub fn warned(stdout: Str, warnings: [Text]) -> CommandResult {
+  CommandResult { stdout, stderr: warnings.map(each => "soil-zones: warning: {each}\n").join("") }
 }
 
-test "the same options give the same report, and each option changes it" with scenarios {
-  with_tool(() => {
-    usual = run_command("").stdout
-    expect run_command("").stdout == usual
-    expect run_command("--classes 3").stdout.contains("Fertility classes: 3 ")
-    for option in [
-      "--seed 2",
-      "--min-area 60",
-      "--nitrogen 5:45:9",
-      "--phosphorus 8:60:9",
-      "--potassium 80:300:9",
-    ] {
-      result = run_command(option)
-      expect result.exit_code == 0 and result.stdout != usual
-    }
-  })
+pub fn wild_warning(nutrient: Str, level: Str, cell: Str, median: Str) -> Text {
+  "{nutrient} of {level} at {cell} is more than four times the median of {median}"
 }
 
-test "a bad option is refused by name" with scenarios {
-  layer_rule = "must be LOW:HIGH[:PATCH], with 0 <= LOW <= HIGH <= 1000000 and a whole PATCH from 1"
-  refusals: List<(Str, Text)> = [
-    ("--width 0", "--width must be at least 1"),
-    ("--height -2", "--height must be at least 1"),
-    ("--classes 0", "--classes must be at least 1"),
-    ("--min-area 0", "--min-area must be at least 1"),
-    ("--seed -1", "--seed is out of range"),
-    ("--nitrogen 9:1", "--nitrogen {layer_rule}"),
-    ("--width 9999999999 --height 9999999999", "--width times --height is too many cells"),
-  ]
-
-  with_tool(() => {
-    for (arguments, message) in refusals {
-      expect run_command(arguments)
-        == CommandResult { exit_code: 2, stderr: "soil-zones: {message} (see --help)\n" }
-    }
-  })
+pub fn joined_warning(first: Int, last: Int) -> Text {
+  "a quote joined lines {first} to {last}, so they were read as one"
 }
 
 test "a report that can't be written exits with 1, and says so" with scenarios {
@@ -132,17 +37,6 @@ test "a report that can't be written exits with 1, and says so" with scenarios {
     expect tool.stderr()
       == "soil-zones: the output is incomplete: \"standard output\": it's closed\n"
   })
-}
-
-fn expect_survey(file: Str, options: Str, expected: CommandResult) {
-  with_tool(() => {
-    write_file("field.csv", file)
-    expect run_command("--survey field.csv {options}") == expected
-  })
-}
-
-fn refusal(message: Str) -> CommandResult {
-  CommandResult { exit_code: 2, stderr: "soil-zones: {message}\n" }
 }
 
 test "a survey with a pond and an outline" with scenarios {
@@ -275,23 +169,6 @@ test "a survey that can't be read is refused" with scenarios {
   })
 }
 
-test "a synthetic field's option is refused with a survey, even at its default" with scenarios {
-  (option, value) = each(
-    ("--seed", "1"),
-    ("--width", "36"),
-    ("--height", "18"),
-    ("--nitrogen", "5:45"),
-    ("--phosphorus", "8:60"),
-    ("--potassium", "80:300"),
-  )
-
-  expect_survey(
-    survey_of("1,1,10,12,100"),
-    "{option} {value}",
-    refusal("{option} can't be used with --survey (see --help)"),
-  )
-}
-
 test "a survey with blanks is exported, in whatever order it lists its cells" with scenarios {
   cells = """
     1,1,10,20,100 2,1,,, 3,1,16,, 4,1,,, 5,1,43,50,
@@ -326,26 +203,6 @@ test "a survey with blanks is exported, in whatever order it lists its cells" wi
   rng.shuffle(edit shuffled)
   file = each(survey_of(cells), survey_of(shuffled.join(" ")))
   expect_survey(file, "--classes 2 --min-area 3 --csv", CommandResult { stdout: expected })
-}
-
-test "a synthetic field is exported" with scenarios {
-  expected = """
-    column,row,zone,class,nitrogen,phosphorus,potassium
-    1,1,3,1,20.92,29.09,163.14
-    2,1,3,1,10.28,28.05,162.12
-    3,1,3,1,36.17,26.94,160.08
-    4,1,3,1,19.74,27.14,158.77
-    1,2,3,1,34.15,25.96,157.38
-    2,2,3,1,35.78,26.14,155.93
-    3,2,3,1,34.42,26.04,155.15
-    4,2,3,1,38.98,26.45,154.79
-
-    """
-
-  options = "--seed 3 --width 4 --height 2 --nitrogen 5:45:3 --classes 3 --min-area 3 --csv"
-  with_tool(() => {
-    expect run_command(options) == CommandResult { stdout: expected }
-  })
 }
 
 const stray_cells = """
@@ -556,15 +413,6 @@ test "a malformed move is refused by the option's name" with scenarios {
   )
 }
 
-// What a run that succeeds prints, with these warnings.
-fn warned(stdout: Str, warnings: [Text]) -> CommandResult {
-  CommandResult { stdout, stderr: warnings.map(each => "soil-zones: warning: {each}\n").join("") }
-}
-
-fn wild_warning(nutrient: Str, level: Str, cell: Str, median: Str) -> Text {
-  "{nutrient} of {level} at {cell} is more than four times the median of {median}"
-}
-
 test "three slipped decimal points are warned of, and the zones stay as they are" with scenarios {
   var cells = ""
   for row in 1..=4 {
@@ -710,10 +558,6 @@ test "a report that's cut short still gets its warnings, and exits with 1" with 
   })
 }
 
-fn joined_warning(first: Int, last: Int) -> Text {
-  "a quote joined lines {first} to {last}, so they were read as one"
-}
-
 test "ditto marks that swallow a cell are warned of" with scenarios {
   file = """
     column,row,nitrogen,phosphorus,potassium,notes
@@ -786,57 +630,6 @@ test "each header or cell that's written over several lines is warned of, before
     write_file("field.csv", file.replace("\n", if is_crlf { "\r\n" } else { "\n" }))
     result = run_command(if is_export { "--survey field.csv --csv" } else { "--survey field.csv" })
     expect result == warned(result.stdout, warnings)
-  })
-}
-
-test "a second survey is refused, even if it's the same one" with scenarios {
-  rest = each(
-    "--survey south.csv",
-    "--csv --survey=south.csv",
-    "--survey north.csv",
-    "--survey lost.csv --survey south.csv",
-  )
-
-  with_tool(() => {
-    write_file("north.csv", survey_of("1,1,10,20,170"))
-    write_file("south.csv", survey_of("1,2,30,25,190"))
-    expect run_command("--survey north.csv {rest}")
-      == refusal("--survey can't be given more than once (see --help)")
-  })
-}
-
-test "any other option may be repeated, and its last value is used" with scenarios {
-  twice = "--seed 2 --seed 3 --width 9 --width 4 --classes 1 --classes 2 --csv --csv"
-  with_tool(() => {
-    result = run_command(twice)
-    expect result.exit_code == 0 and result == run_command("--seed 3 --width 4 --classes 2 --csv")
-  })
-}
-
-table Argument | words: Str            | is_survey: Bool {
-  spaced       | "--survey north.csv"  | true
-  joined       | "--survey=south.csv"  | true
-  lookalike    | "--survey=--survey=x" | true
-  classes      | "--classes 2"         | false
-  min_area     | "--min-area=1"        | false
-  csv          | "--csv"               | false
-}
-
-type Arguments = List<Argument> where it.size <= 6
-
-test "a command line is refused just if it names several surveys" (arguments: Arguments)
-    with scenarios {
-  with_tool(() => {
-    for name in ["north.csv", "south.csv", "--survey=x"] {
-      write_file(name, survey_of("1,1,10,20,170"))
-    }
-
-    result = run_command(arguments.map(argument => argument.words).join(" "))
-    if arguments.count(argument => argument.is_survey) > 1 {
-      expect result == refusal("--survey can't be given more than once (see --help)")
-    } else {
-      expect result.exit_code == 0
-    }
   })
 }
 

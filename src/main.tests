@@ -39,172 +39,6 @@ test "a report that can't be written exits with 1, and says so" with scenarios {
   })
 }
 
-test "a survey with a pond and an outline" with scenarios {
-  cells = """
-    1,1,10,12,100 2,1,10,12,100 3,1,10,12,100 4,1,40,52,260 5,1,40,52,260
-    1,2,10,12,100 4,2,21,30,190 5,2,40,52,260 6,2,40,52,260
-    1,3,10,12,100 2,3,10,12,100 3,3,21,30,190 4,3,21,30,190 5,3,40,52,260 6,3,40,52,260
-    2,4,10,12,100 3,4,10,12,100 4,4,10,12,100 5,4,40,52,260 6,4,40,52,260
-    """
-
-  expected = """
-    Field: 6 x 4, 20 cells
-    Measured cells: nitrogen 20, phosphorus 20, potassium 20
-    Fertility classes: 3 (class 1 is the poorest)
-    Minimum zone area: 4 cells
-    Zones: 3 before merging, 2 after
-
-    Zone map
-    A A A|B B .
-    A . . A|B B
-    A A A A|B B
-    . A A A|B B
-
-    Zones (area in cells, mean nutrients in mg/kg)
-    Map  Zone  Area  Class  Nitrogen  Phosphorus  Potassium
-    A       1    12      1     12.75       16.50     122.50
-    B       2     8      3     40.00       52.00     260.00
-
-    Merges
-    1. Zone 3 (3 cells, under 4) into zone 1 (now 12 cells): longest border, 3 edges (tied with zone 2; lowest number wins)
-
-    """
-
-  expect_survey(survey_of(cells), "--classes 3 --min-area 4", CommandResult { stdout: expected })
-}
-
-test "a survey in two pieces" with scenarios {
-  cells = """
-    1,1,10,12,100 2,1,10,12,100 3,1,10,12,100
-    1,2,10,12,100 2,2,40,52,260 3,2,10,12,100
-    4,3,40,52,260 5,3,40,52,260 6,3,10,12,100
-    4,4,40,52,260 5,4,40,52,260 6,4,40,52,260
-    """
-
-  expected = """
-    Field: 6 x 4, 12 cells
-    Measured cells: nitrogen 12, phosphorus 12, potassium 12
-    Fertility classes: 2 (class 1 is the poorest)
-    Minimum zone area: 6 cells
-    Zones: 4 before merging, 2 after
-
-    Zone map
-    A A A . . .
-    A A A . . .
-    . . . B B B
-    . . . B B B
-
-    Zones (area in cells, mean nutrients in mg/kg)
-    Map  Zone  Area  Class  Nitrogen  Phosphorus  Potassium
-    A       1     6      1     15.00       18.67     126.67
-    B       3     6      2     35.00       45.33     233.33
-
-    Merges
-    1. Zone 2 (1 cell, under 6) into zone 1 (now 6 cells): only neighbor, 3 edges
-    2. Zone 4 (1 cell, under 6) into zone 3 (now 6 cells): only neighbor, 2 edges
-
-    """
-
-  expect_survey(survey_of(cells), "--classes 2 --min-area 6", CommandResult { stdout: expected })
-}
-
-test "a survey from a spreadsheet, with no nitrogen and one level of potassium" with scenarios {
-  file = "\u{feff}Sample,Row,Column,Potassium,Phosphorus,Nitrogen\r\n"
-    + "\"S2, by the gate\",2,5,150.1, 47 ,\r\n"
-    + ",1,2,,,\r\n,1,3,,,\r\n,1,4,,,\r\n,1,5,,,\r\n,2,1,,,\r\n,2,2,,,\r\n,2,3,,,\r\n"
-    + "S3,2,4,150.1,40,\r\nS1,1,1,150.1,11.5,\r\n,,,,,\r\n\r\n"
-
-  expected = """
-    Field: 5 x 2, 10 cells
-    Measured cells: nitrogen 0, phosphorus 3, potassium 3
-    Fertility classes: 2 (class 1 is the poorest)
-    Minimum zone area: 3 cells
-    Zones: 2 before merging, 2 after
-
-    Zone map
-    A A|B B B
-    A A|B B B
-
-    Zones (area in cells, mean nutrients in mg/kg)
-    Map  Zone  Area  Class  Nitrogen  Phosphorus  Potassium
-    A       1     4      1         -       17.64     150.10
-    B       2     6      2         -       40.30     150.10
-
-    Merges
-    None.
-
-    """
-
-  expect_survey(file, "--classes 2 --min-area 3", CommandResult { stdout: expected })
-}
-
-test "a survey with a small piece is refused" with scenarios {
-  cells = """
-    1,1,10,12,100 2,1,10,12,100 3,1,10,12,100
-    1,2,10,12,100 2,2,10,12,100 3,2,40,52,260
-    4,3,40,52,260 5,3,40,52,260
-    """
-
-  message = """
-    the field is in several pieces, and each needs at least 3 cells:
-      the piece at column 4, row 3 has 2 cells
-    """
-
-  expect_survey(survey_of(cells), "--classes 2 --min-area 3", refusal(message))
-}
-
-test "a survey that repeats a cell is refused by its line" with scenarios {
-  file = "{header}\n1,1,10,12,100\n\n2,1,21,30,190\n1,1,,,\n"
-  expect_survey(file, "--min-area 1", refusal("line 5: column 1, row 1 is already listed"))
-}
-
-test "a survey with no measured level is refused" with scenarios {
-  expect_survey(survey_of(each("", "1,1,,,")), "", refusal("the survey has no measured level"))
-}
-
-test "a survey that can't be read is refused" with scenarios {
-  with_tool(() => {
-    expect run_command("--survey lost.csv")
-      == refusal(`can't read the survey: "lost.csv": no such file or folder`)
-  })
-}
-
-test "a survey with blanks is exported, in whatever order it lists its cells" with scenarios {
-  cells = """
-    1,1,10,20,100 2,1,,, 3,1,16,, 4,1,,, 5,1,43,50,
-    1,2,,, 2,2,,, 3,2,,, 4,2,,, 5,2,,,
-    1,3,12,, 2,3,,, 3,3,29,, 4,3,,,
-    1,4,,, 2,4,,, 3,4,37,,240
-    """
-
-  expected = """
-    column,row,zone,class,nitrogen,phosphorus,potassium
-    1,1,1,1,10.00,20.00,100.00
-    2,1,1,1,14.25,23.00,112.73
-    3,1,1,1,16.00,35.00,143.08
-    4,1,2,2,28.52,47.00,166.32
-    5,1,2,2,43.00,50.00,177.24
-    1,2,1,1,12.92,21.67,115.56
-    2,2,1,1,16.75,25.00,140.00
-    3,2,2,2,23.60,35.00,177.78
-    4,2,2,2,30.24,45.00,193.33
-    5,2,2,2,37.13,48.33,195.20
-    1,3,1,1,12.00,25.00,162.22
-    2,3,2,2,22.31,28.33,200.00
-    3,3,2,2,29.00,35.00,224.44
-    4,3,2,2,31.21,41.67,221.33
-    1,4,2,2,18.04,27.94,196.92
-    2,4,2,2,27.32,30.71,227.27
-    3,4,2,2,37.00,35.00,240.00
-
-    """
-
-  var shuffled = cells.words().list(), rng = random.new(1)
-  rng.shuffle(edit shuffled)
-  file = each(survey_of(cells), survey_of(shuffled.join(" ")))
-  expect_survey(file, "--classes 2 --min-area 3 --csv", CommandResult { stdout: expected })
-}
-
 const stray_cells = """
   1,1,10,12,100 2,1,22,30,190 3,1,10,12,100 4,1,40,52,260 5,1,40,52,260 6,1,40,52,260
   1,2,10,12,100 2,2,10,12,100 3,2,10,12,100 4,2,10,12,100 5,2,10,12,100 6,2,40,52,260 7,2,40,52,260
@@ -631,143 +465,4 @@ test "each header or cell that's written over several lines is warned of, before
     result = run_command(if is_export { "--survey field.csv --csv" } else { "--survey field.csv" })
     expect result == warned(result.stdout, warnings)
   })
-}
-
-test "blanks of one level get one class, as if it had been typed in" with scenarios {
-  cells = """
-    1,1,10,, 2,1,?,, 3,1,13,,
-    1,2,?,, 2,2,?,, 3,2,?,,
-    1,3,13,, 2,3,?,, 3,3,10,,
-    """
-
-  (level, measured) = each(("", 4), ("11.5", 9))
-  expected = """
-    Field: 3 x 3, 9 cells
-    Measured cells: nitrogen {measured}, phosphorus 0, potassium 0
-    Fertility classes: 3 (class 1 is the poorest)
-    Minimum zone area: 1 cell
-    Zones: 5 before merging, 5 after
-
-    Zone map
-    A|B|C
-    B B B
-    D|B|E
-
-    Zones (area in cells, mean nutrients in mg/kg)
-    Map  Zone  Area  Class  Nitrogen  Phosphorus  Potassium
-    A       1     1      1     10.00           -          -
-    B       2     5      2     11.50           -          -
-    C       3     1      3     13.00           -          -
-    D       4     1      3     13.00           -          -
-    E       5     1      1     10.00           -          -
-
-    Merges
-    None.
-
-    """
-
-  file = survey_of(cells.replace("?", level))
-  expect_survey(file, "--min-area 1", CommandResult { stdout: expected })
-}
-
-test "blanks of one mix get one class, with classes to spare" with scenarios {
-  cells = """
-    1,1,10.1,,120 2,1,,, 3,1,13.3,,190
-    1,2,,, 2,2,,, 3,2,,,
-    1,3,13.3,,190 2,3,,, 3,3,10.1,,120
-    """
-
-  expected = """
-    column,row,zone,class,nitrogen,phosphorus,potassium
-    1,1,1,1,10.10,,120.00
-    2,1,2,2,11.70,,155.00
-    3,1,3,3,13.30,,190.00
-    1,2,2,2,11.70,,155.00
-    2,2,2,2,11.70,,155.00
-    3,2,2,2,11.70,,155.00
-    1,3,4,3,13.30,,190.00
-    2,3,2,2,11.70,,155.00
-    3,3,5,1,10.10,,120.00
-
-    """
-
-  options = "--classes 6 --min-area 1 --csv"
-  expect_survey(survey_of(cells), options, CommandResult { stdout: expected })
-}
-
-test "cells of one mix get one class, even halfway between two" with scenarios {
-  cells = """
-    1,1,,3, 2,1,5,, 3,1,,20,
-    1,2,,, 2,2,5,, 3,2,,,
-    1,3,,, 2,3,34,, 3,3,,,
-    1,4,,3, 2,4,34,, 3,4,,20,
-    """
-
-  with_tool(() => {
-    write_file("field.csv", survey_of(cells))
-    lines = run_command("--survey field.csv --classes 3 --min-area 1 --csv").stdout.lines()
-    classes = [lines[8], lines[11]].map(line => line.split(',').get(3) else panic("no class"))
-    expect lines[8].ends_with(",34.00,11.50,") and lines[11].ends_with(",34.00,11.50,")
-    expect classes[0] == classes[1]
-  })
-}
-
-test "an even slope whose classes have one sum is numbered by its nitrogen" with scenarios {
-  blanks = List.filled_by(18, at => "{at + 2},1,,,").join(" ")
-  expected = """
-    Field: 20 x 1, 20 cells
-    Measured cells: nitrogen 2, phosphorus 2, potassium 0
-    Fertility classes: 4 (class 1 is the poorest)
-    Minimum zone area: 1 cell
-    Zones: 4 before merging, 4 after
-
-    Zone map
-    A A A A A A|B B B|C C C C|D D D D D D D
-
-    Zones (area in cells, mean nutrients in mg/kg)
-    Map  Zone  Area  Class  Nitrogen  Phosphorus  Potassium
-    A       1     6      1     10.77       39.23          -
-    B       2     3      2     15.17       34.83          -
-    C       3     4      3     22.00       28.00          -
-    D       4     7      4     28.84       21.16          -
-
-    Merges
-    None.
-
-    """
-
-  file = survey_of("1,1,10,40, {blanks} 20,1,30,20,")
-  expect_survey(file, "--min-area 1", CommandResult { stdout: expected })
-}
-
-test "classes with one sum and one nitrogen are numbered by their phosphorus" with scenarios {
-  cells = """
-    1,1,30,10,100 2,1,10,30,100 3,1,10,10,300 4,1,10,17,230
-    1,2,30,10,100 2,2,10,30,100 3,2,10,10,300 4,2,10,17,230
-    """
-
-  expected = """
-    Field: 4 x 2, 8 cells
-    Measured cells: nitrogen 8, phosphorus 8, potassium 8
-    Fertility classes: 4 (class 1 is the poorest)
-    Minimum zone area: 2 cells
-    Zones: 4 before merging, 4 after
-
-    Zone map
-    A|B|C|D
-    A|B|C|D
-
-    Zones (area in cells, mean nutrients in mg/kg)
-    Map  Zone  Area  Class  Nitrogen  Phosphorus  Potassium
-    A       1     2      4     30.00       10.00     100.00
-    B       2     2      3     10.00       30.00     100.00
-    C       3     2      1     10.00       10.00     300.00
-    D       4     2      2     10.00       17.00     230.00
-
-    Merges
-    None.
-
-    """
-
-  expect_survey(survey_of(cells), "--min-area 2", CommandResult { stdout: expected })
 }

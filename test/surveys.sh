@@ -1,6 +1,7 @@
 #!/bin/sh
 # Runs large surveys through the built program, $PROGRAM. It runs in an empty folder.
 set -eu
+. "$(dirname "$0")/helpers.sh"
 
 # Writes a square survey from the bottom right up. Its side is $1, it lists the cells for which the
 # awk condition $2 holds, and it has levels from 10 to 60 in those for which $3 does.
@@ -18,7 +19,8 @@ write_survey() {
 # levels are as they were, and filled ones are in their range.
 expect_export() {
   write_survey "$2" "$3" "$4"
-  timeout 120 "$PROGRAM" --survey survey.csv --csv > out || { echo "$1: failed or slow"; exit 1; }
+  echo "trying: $1"
+  expect_exit 0 timeout 120 "$PROGRAM" --survey survey.csv --csv
   tail -n +2 survey.csv | tac > listed
   tail -n +2 out | paste -d , listed - | awk -F , '
     NF != 12 || $1 != $6 || $2 != $7 { bad++ }
@@ -37,7 +39,7 @@ expect_export 'an arc of samples' 2000 \
 
 # The largest survey that there can be, with five cells measured.
 write_survey 2000 1 'x % 400 == 0 && y == x * 3 % 2000 + 1'
-timeout 120 "$PROGRAM" --survey survey.csv > out
+expect_exit 0 timeout 120 "$PROGRAM" --survey survey.csv
 head -n 2 out > top
 diff - top <<END
 Field: 2000 x 2000, 4,000,000 cells
@@ -46,9 +48,8 @@ END
 
 # A refusal names every small piece, however many there are.
 write_survey 400 '(x + y) % 2' 1
-code=0
-"$PROGRAM" --survey survey.csv > out 2> err || code=$?
-[ "$code" = 2 ] && [ ! -s out ] && [ "$(grep -c 'has 1 cell$' err)" = 80000 ] \
+expect_refusal "$PROGRAM" --survey survey.csv
+[ "$(grep -c 'has 1 cell$' err)" = 80000 ] \
   || { echo "the checkerboard wasn't refused in full"; exit 1; }
 
 # Every cell of a large survey has a note over two lines, and each gets its warning.
@@ -56,6 +57,6 @@ awk 'BEGIN {
   print "column,row,nitrogen,phosphorus,potassium,notes"
   for (y = 1; y <= 1000; y++) for (x = 1; x <= 1000; x++) print x "," y "," x ",,,\"wet\nclay\""
 }' > survey.csv
-timeout 120 "$PROGRAM" --survey survey.csv > out 2> err
+expect_exit 0 timeout 120 "$PROGRAM" --survey survey.csv
 awk '!index($0, "lines " 2 * NR " to " 2 * NR + 1 ",") { bad++ } END { exit bad > 0 || NR != 1000000 }' err \
   || { echo "the long notes weren't each warned of"; exit 1; }

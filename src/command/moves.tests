@@ -203,6 +203,22 @@ test "a move that can't be made is quoted with the reason, and nothing is printe
   )
 }
 
+const two_strips = """
+  1,1,10,12,100 2,1,10,12,100 3,1,10,12,100 4,1,10,12,100 5,1,10,12,100
+  1,2,38,45,270 2,2,38,45,270 3,2,38,45,270 4,2,38,45,270 5,2,38,45,270
+  """
+
+test "a strip can't be cut in the middle" with scenarios {
+  message = "--move 3,2:1 is refused: it would split zone 2, which has to be in one piece"
+  expect_survey(survey_of(two_strips), "--min-area 2 --move 3,2:1", refusal(message))
+}
+
+test "a strip can be moved from its end until it's down to the minimum area" with scenarios {
+  message = "--move 4,2:1 is refused: it would leave zone 2 under the minimum area of 4 cells"
+  options = "--min-area 4 --move 5,2:1 --move 4,2:1 --csv"
+  expect_survey(survey_of(two_strips), options, refusal(message))
+}
+
 test "a malformed move is refused by the option's name" with scenarios {
   expect_survey(
     survey_of(stray_cells),

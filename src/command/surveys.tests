@@ -73,6 +73,116 @@ test "a survey in two pieces" with scenarios {
   expect_survey(survey_of(cells), "--classes 2 --min-area 6", CommandResult { stdout: expected })
 }
 
+test "a survey that's under the last minimum area given is one zone" with scenarios {
+  cells = """
+    2,1,10,12,100 3,1,10,12,100 4,1,38,45,270
+    1,2,10,12,100 2,2,10,12,100 3,2,38,45,270 4,2,38,45,270
+    """
+
+  expected = """
+    Field: 4 x 2, 7 cells
+    Measured cells: nitrogen 7, phosphorus 7, potassium 7
+    Fertility classes: 2 (class 1 is the poorest)
+    Minimum zone area: 9 cells (the whole field is smaller, so it's one zone)
+    Zones: 2 before merging, 1 after
+
+    Zone map
+    . A A A
+    A A A A
+
+    Zones (area in cells, mean nutrients in mg/kg)
+    Map  Zone  Area  Class  Nitrogen  Phosphorus  Potassium
+    A       1     7      1     22.00       26.14     172.86
+
+    Merges
+    1. Zone 2 (3 cells, under 9) into zone 1 (now 7 cells): only neighbor, 3 edges
+
+    """
+
+  expect_survey(survey_of(cells), "--min-area 1 --min-area 9", CommandResult { stdout: expected })
+}
+
+test "a merge names every zone that tied for its border" with scenarios {
+  cells = """
+    1,1,10,12,100 2,1,10,12,100 3,1,10,12,100
+    1,2,18,21,150 2,2,38,45,270 3,2,25,33,190
+    1,3,18,21,150 2,3,31,40,230 3,3,25,33,190
+    1,4,31,40,230 2,4,31,40,230 3,4,31,40,230
+    """
+
+  expected = """
+    Field: 3 x 4, 12 cells
+    Measured cells: nitrogen 12, phosphorus 12, potassium 12
+    Fertility classes: 5 (class 1 is the poorest)
+    Minimum zone area: 2 cells
+    Zones: 5 before merging, 4 after
+
+    Zone map
+    A A A
+    B|A|C
+    B|D|C
+    D D D
+
+    Zones (area in cells, mean nutrients in mg/kg)
+    Map  Zone  Area  Class  Nitrogen  Phosphorus  Potassium
+    A       1     4      1     17.00       20.25     142.50
+    B       2     2      2     18.00       21.00     150.00
+    C       4     2      3     25.00       33.00     190.00
+    D       5     4      4     31.00       40.00     230.00
+
+    Merges
+    1. Zone 3 (1 cell, under 2) into zone 1 (now 4 cells): longest border, 1 edge (tied with zones 2, 4, 5; lowest number wins)
+
+    """
+
+  expect_survey(survey_of(cells), "--classes 5 --min-area 2", CommandResult { stdout: expected })
+}
+
+test "a survey with 53 zones gets labels of two letters, and two dots for its pond" with scenarios {
+  top = """
+    Field: 9 x 6, 53 cells
+    Measured cells: nitrogen 53, phosphorus 53, potassium 53
+    Fertility classes: 2 (class 1 is the poorest)
+    Minimum zone area: 1 cell
+    Zones: 53 before merging, 53 after
+
+    Zone map
+    AA|AB|AC|AD|AE|AF|AG|AH|AI
+    AJ|AK|AL|AM|AN|AO|AP|AQ|AR
+    AS|AT|AU|AV .. AW|AX|AY|AZ
+    Aa|Ab|Ac|Ad|Ae|Af|Ag|Ah|Ai
+    Aj|Ak|Al|Am|An|Ao|Ap|Aq|Ar
+    As|At|Au|Av|Aw|Ax|Ay|Az|BA
+
+    Zones (area in cells, mean nutrients in mg/kg)
+    Map  Zone  Area  Class  Nitrogen  Phosphorus  Potassium
+    """
+
+  letters = "ABCDEFGHIJKLMNOPQRSTUVWXYZabcdefghijklmnopqrstuvwxyz"
+  labels = letters.bytes.map(letter => "A{Char(letter)}") + ["BA"]
+
+  // The field is a checkerboard of two mixes.
+  var cells = List<Text>(), table = ""
+  for row in 1..=6 {
+    for column in 1..=9 {
+      if (column, row) == (5, 3) { continue }
+      is_poor = (column + row) % 2 == 0
+      table += labels[cells.size]
+        + "{cells.size + 1}".pad_start(7)
+        + if is_poor {
+          "     1      1     10.00       12.00     100.00\n"
+        } else {
+          "     1      2     38.00       45.00     270.00\n"
+        }
+
+      cells.push("{column},{row},{if is_poor { "10,12,100" } else { "38,45,270" }}")
+    }
+  }
+
+  expected = "{top}\n{table}\nMerges\nNone.\n"
+  expect_survey(survey_of(cells.join(" ")), "--min-area 1", CommandResult { stdout: expected })
+}
+
 test "a survey from a spreadsheet, with no nitrogen and one level of potassium" with scenarios {
   file = "\u{feff}Sample,Row,Column,Potassium,Phosphorus,Nitrogen\r\n"
     + "\"S2, by the gate\",2,5,150.1, 47 ,\r\n"

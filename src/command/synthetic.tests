@@ -2,6 +2,53 @@
 import server/scenarios { CommandResult, run_command }
 import /src/main { with_tool }
 
+test "with no options, it zones the default field" with scenarios {
+  expected = """
+    Field: 36 x 18, 648 cells
+    Fertility classes: 4 (class 1 is the poorest)
+    Minimum zone area: 25 cells
+    Zones: 10 before merging, 7 after
+
+    Zone map
+    A|B B B B B B B B|C C C C C C C C C C C C C C C C C|D D D D D D D D D D
+    A A A|B B B B B B|C C C C C C C C C C C C C C C C C|D D D D D D D D D D
+    A A A|B B B B B B|C C C C C C C C C C C C C C C C C|E|D D D D D D D D D
+    A A A A|B B B B B|C C C C C C C C C C C C C C C C C|E E|D D D D D D D D
+    A A A A|B B B B B|C C C C C C C C C C C C C C C C C|E E E|D D D D D|E|D
+    A A A A|B B B B B B|C C C C C C C C C C C C C C C C C|E E E|D D D D|E|D
+    A A A A|B B B B B B|C C C|F F F F F|C C C C C C C C C|E E E E E E E E E
+    A A A A|B B B B B B B|F F F F F F F F F F F F F F F|C|E E E E E E E E E
+    A A A A|B B B B B B B B|F F F F F F F F F F F F F F F|E E E E E E E E E
+    A A A A|B B B B B B B B B|F F F F F F F F F F F F F F F|E E E E E E E E
+    A A A|G G|B B B B B B B B|F F F F F F F F F F F F F F|E E E E E E E E E
+    A A|G G G|B B B B B B B B|F F F F F F F F F F F F F F|E E E E E E E E E
+    G G G G G|B B B B B B B B|F F F F F F F F F F F F F|E E E E E E E E E E
+    G G G G G|B B B B B B B B|F F F F F F F F F F F F|E E E E E E E E E E E
+    G G G G G|B B B B B B B B B B B|F F F F F F F F|E E E E E E E E E E E E
+    G G G G G|B B B B B B B B B B B B B|F F F F F F|E E E E E E E E E E E E
+    G G G G G G|B B B B B B B B B B B B|F F F F F|E E E E E E E E E E E E E
+    G G G G G G|B B B B B B B B B B B|F F F F F F|E E E E E E E E E E E E E
+
+    Zones (area in cells, mean nutrients in mg/kg)
+    Map  Zone  Area  Class  Nitrogen  Phosphorus  Potassium
+    A       1    40      2     31.63       40.02     132.67
+    B       2   145      3     15.85       42.48     207.31
+    C       3   115      2     33.32       43.30     125.55
+    D       4    48      3     19.64       45.50     233.60
+    E       6   135      4     34.32       41.58     233.36
+    F       7   128      1     18.33       26.99     163.03
+    G       9    37      1     27.95       19.33     206.55
+
+    Merges
+    1. Zone 10 (3 cells, under 25) into zone 6 (now 129 cells): only neighbor, 4 edges
+    2. Zone 5 (6 cells, under 25) into zone 4 (now 48 cells): longest border, 4 edges (next is zone 6 with 3)
+    3. Zone 8 (6 cells, under 25) into zone 6 (now 135 cells): longest border, 6 edges (next is zone 3 with 2)
+
+    """
+
+  with_tool(() => { expect run_command("") == CommandResult { stdout: expected } })
+}
+
 test "flat layers give one zone, with each nutrient in its own column" with scenarios {
   expected = """
     Field: 3 x 2, 6 cells

@@ -82,6 +82,37 @@ test "a wild level is judged by measured cells alone, and named by the first" wi
   expect_survey(survey_of(cells), "--classes 2 --min-area 2 --csv", expected)
 }
 
+test "any level is wild if the median is 0, and it's given in full" with scenarios {
+  cells = """
+    1,1,0,20,150 2,1,0,20,150 3,1,0.125,31,180
+    1,2,0,20,150 2,2,0,20,150 3,2,0,33,190
+    """
+
+  report = """
+    Field: 3 x 2, 6 cells
+    Measured cells: nitrogen 6, phosphorus 6, potassium 6
+    Fertility classes: 2 (class 1 is the poorest)
+    Minimum zone area: 2 cells
+    Zones: 2 before merging, 2 after
+
+    Zone map
+    A A|B
+    A A|B
+
+    Zones (area in cells, mean nutrients in mg/kg)
+    Map  Zone  Area  Class  Nitrogen  Phosphorus  Potassium
+    A       1     4      1      0.00       20.00     150.00
+    B       2     2      2      0.06       32.00     185.00
+
+    Merges
+    None.
+
+    """
+
+  warning = wild_warning("nitrogen", "0.125", "column 3, row 1", "0")
+  expect_survey(survey_of(cells), "--classes 2 --min-area 2", warned(report, [warning]))
+}
+
 // Each is 0, or else exactly four times the one before or just over that.
 const drawn_tenths = [0, 11, 44, 45, 180, 181]
 
@@ -159,6 +190,22 @@ test "ditto marks that swallow a cell are warned of" with scenarios {
     """
 
   expect_survey(file, "--classes 1 --min-area 1", warned(report, [joined_warning(3, 4)]))
+}
+
+test "a header that's written over two lines is warned of" with scenarios {
+  file = "{header},\"lab\r\nnotes\"\r\n"
+    + "1,1,12,20,150,\r\n2,1,,,,\r\n3,1,,26,,\r\n4,1,30,44,2.4E+02,\r\n"
+
+  export = """
+    column,row,zone,class,nitrogen,phosphorus,potassium
+    1,1,1,1,12.00,20.00,150.00
+    2,1,1,1,15.60,25.33,168.00
+    3,1,1,1,26.40,26.00,222.00
+    4,1,1,1,30.00,44.00,240.00
+
+    """
+
+  expect_survey(file, "--classes 2 --min-area 2 --csv", warned(export, [joined_warning(1, 2)]))
 }
 
 type Breaks = Int where 0 <= it <= 2

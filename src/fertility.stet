@@ -1,7 +1,7 @@
 // Groups cells into fertility classes by their nutrient mix, with k-means.
 import math
 import ./soil { Mix, Nutrient }
-import ./ties
+import ./rounding
 
 pub type ClassCount = Int where it >= 1
 
@@ -28,7 +28,7 @@ pub fn classify(mixes: [Mix], count: ClassCount) -> List<Size> {
 
   // Rounding may have parted cells that have the same mix, so they all follow the first. Doing this
   // sooner would change how k-means breaks ties, and redraw fields that have nothing wrong.
-  alike = group_by_mix(borderline_cells(points, centers, scale.slack), mixes)
+  alike = group_by_mix(borderline_cells(points, centers, scale.total_tolerance), mixes)
   for cells in alike {
     first = cells.min() else panic("a group has cells")
     for cell in cells { points[cell] = points[first] }
@@ -48,9 +48,10 @@ pub fn classify(mixes: [Mix], count: ClassCount) -> List<Size> {
 // by phosphorus.
 fn ranking(means: [Mix], scale: Scale) -> List<Size> {
   var ranks: List<List<Size>> = [List.filled_by(means.size, at => Size(at))]
-  ranks = ties.split(ranks, at => scale.point(means[at]).total(), _ => scale.slack)
-  ranks = ties.split(ranks, at => means[at].nitrogen, ties.tolerance)
-  ranks = ties.split(ranks, at => means[at].phosphorus, ties.tolerance)
+  ranks =
+    rounding.split_at_gaps(ranks, at => scale.point(means[at]).total(), _ => scale.total_tolerance)
+  ranks = rounding.split_at_gaps(ranks, at => means[at].nitrogen, rounding.tolerance)
+  ranks = rounding.split_at_gaps(ranks, at => means[at].phosphorus, rounding.tolerance)
   ranks.flat_map(tied => tied)
 }
 
@@ -65,8 +66,8 @@ fn precise_mean(mixes: [Mix], cells: [Size]) -> Mix {
 
 // Rescales each nutrient to run from 0 to 1 across the field, or else the one with the largest
 // numbers would decide the classes alone. A nutrient that doesn't vary has no span, and becomes 0.
-// `slack` is the three nutrients' tolerances, rescaled and added up.
-data Scale { low: Mix, span: Mix, slack: F64 }
+// `total_tolerance` is the three nutrients' tolerances, rescaled and added up.
+data Scale { low: Mix, span: Mix, total_tolerance: F64 }
 
 fn Scale.of(mixes: [Mix]) -> Scale {
   var low = mixes[0], high = mixes[0]
@@ -75,9 +76,10 @@ fn Scale.of(mixes: [Mix]) -> Scale {
     high = high.combine(mix, (a, b) => max(a, b))
   }
 
-  span = high.combine(low, (a, b) => if a - b > ties.tolerance(a) { a - b } else { 0.0 })
-  slack = high.combine(span, (level, whole) => share(ties.tolerance(level), whole)).total()
-  Scale { low, span, slack }
+  span = high.combine(low, (a, b) => if a - b > rounding.tolerance(a) { a - b } else { 0.0 })
+  total_tolerance =
+    high.combine(span, (level, whole) => share(rounding.tolerance(level), whole)).total()
+  Scale { low, span, total_tolerance }
 }
 
 fn Scale.point(self, mix: Mix) -> Mix { (mix - @low).combine(@span, share) }
@@ -86,12 +88,16 @@ fn share(amount: F64, span: F64) -> F64 {
   if span > 0.0 { amount / span } else { 0.0 }
 }
 
-// Returns the cells that rounding could have sent to another center. It moves a squared distance by
-// at most twice the slack. There are usually none, which saves sorting a large field by its mixes.
-fn borderline_cells(points: [Mix], centers: [Mix], slack: F64) -> List<Size> {
+// Returns the cells that rounding could have sent to another center. There are usually none, which
+// saves sorting a large field by its mixes.
+fn borderline_cells(points: [Mix], centers: [Mix], total_tolerance: F64) -> List<Size> {
+  // Rescaled levels are at most 1 apart, so rounding moves a squared distance by at most twice the
+  // total tolerance. The distances to two centers can move opposite ways, which doubles that.
+  margin = 4.0 * total_tolerance
+
   var cells = List<Size>()
   for cell, point in points {
-    reach = point.squared_distance(centers[nearest(point, centers)]) + 4.0 * slack
+    reach = point.squared_distance(centers[nearest(point, centers)]) + margin
     if centers.count(center => point.squared_distance(center) <= reach) > 1 { cells.push(cell) }
   }
 
@@ -102,7 +108,7 @@ fn borderline_cells(points: [Mix], centers: [Mix], slack: F64) -> List<Size> {
 fn group_by_mix(take cells: List<Size>, mixes: [Mix]) -> List<List<Size>> {
   var groups: List<List<Size>> = [cells]
   for nutrient in Nutrient.all {
-    groups = ties.split(groups, cell => mixes[cell].level(nutrient), ties.tolerance)
+    groups = rounding.split_at_gaps(groups, cell => mixes[cell].level(nutrient), rounding.tolerance)
   }
 
   groups

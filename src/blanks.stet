@@ -3,7 +3,7 @@ part proofs/blanks
 
 import ./grid { Grid, Place }
 import ./soil { Level }
-import ./survey_file { max_side }
+import ./survey { max_side }
 
 // A place that a survey can have. No distance between two of them can overflow.
 pub type Spot = Place where it.row < max_side and it.column < max_side

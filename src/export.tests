@@ -1,3 +1,4 @@
+import ./field { survey_with }
 import ./pictures { plan_of }
 
 test "a cell has its zone's number and class, and its own levels" {
@@ -16,11 +17,11 @@ test "a cell has its zone's number and class, and its own levels" {
 }
 
 test "a nutrient that's blank throughout stays blank" {
-  (measured, levels) = each(
-    ([Size(0), 1, 1], ",2.00,10.00"),
-    ([Size(1), 0, 1], "1.00,,10.00"),
-    ([Size(1), 0, 0], "1.00,,"),
+  (source, levels) = each(
+    (survey_with(0, 1, 1), ",2.00,10.00"),
+    (survey_with(1, 0, 1), "1.00,,10.00"),
+    (survey_with(1, 0, 0), "1.00,,"),
   )
 
-  expect render(plan_of(["1"], 1), :survey(measured)).ends_with("\n1,1,1,1,{levels}\n")
+  expect render(plan_of(["1"], 1), source).ends_with("\n1,1,1,1,{levels}\n")
 }

@@ -1,6 +1,6 @@
 import random
-import ./field { Field }
 import ./class_model { Levels, model_classes }
+import ./field { Field }
 import ./pictures { rectangle }
 import ./survey_file
 

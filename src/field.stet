@@ -1,17 +1,16 @@
 // A field that's ready to be zoned, from a seed or from a survey.
 import ./blanks
 import ./grid { Grid, Place }
-import ./soil { Layers, Level, Mix, Nutrient }
-import ./survey_file { Readings }
+import ./soil { Layers, Level, Mix, Nutrient, PerNutrient }
+import ./survey { Readings }
 
-// Where the levels came from. A survey has the number of cells in which each nutrient was measured,
-// in the order of `Nutrient.all`.
-pub type Source = synthetic | survey(measured: [Size; 3])
+// Where the levels came from. A survey has the number of cells in which each nutrient was measured.
+pub type Source = synthetic | survey(measured: PerNutrient<Size>)
 
 // A nutrient that's blank throughout has a level of 0 in every cell. It doesn't vary, so it plays
 // no part in the classes, but that level must never be shown.
 fn Source.is_blank(self, nutrient: Nutrient) -> Bool {
-  self is :survey(measured) and measured[Int(nutrient)] == 0
+  self is :survey(measured) and measured.of(nutrient) == 0
 }
 
 // Writes one of a mix's levels to two decimals, unless that nutrient is blank throughout.
@@ -32,13 +31,24 @@ spec fn Field.is_made_from(self, places: [Place], readings: [Readings]) -> Bool 
     and @mixes.size == places.size
     and (every cell, place in places { @grid.place(cell) == place })
     and @source is :survey(measured)
-    and is_layer(@mixes.map(mix => mix.nitrogen), measured[0], @grid, entries_of(readings, 0))
-    and is_layer(@mixes.map(mix => mix.phosphorus), measured[1], @grid, entries_of(readings, 1))
-    and is_layer(@mixes.map(mix => mix.potassium), measured[2], @grid, entries_of(readings, 2))
-}
-
-spec fn entries_of(readings: [Readings], at: Int) -> [Level?] {
-  readings.map(levels => if 0 <= at < 3 { levels[at] } else { none })
+    and is_layer(
+      @mixes.map(mix => mix.nitrogen),
+      measured.nitrogen,
+      @grid,
+      readings.map(levels => levels.nitrogen),
+    )
+    and is_layer(
+      @mixes.map(mix => mix.phosphorus),
+      measured.phosphorus,
+      @grid,
+      readings.map(levels => levels.phosphorus),
+    )
+    and is_layer(
+      @mixes.map(mix => mix.potassium),
+      measured.potassium,
+      @grid,
+      readings.map(levels => levels.potassium),
+    )
 }
 
 spec fn is_layer(levels: [F64], measured: Int, grid: Grid, entries: [Level?]) -> Bool {
@@ -62,7 +72,7 @@ pub fn Field.surveyed(cells: Map<Place, Readings>) -> Field? {
     Field.of_readings(cells.keys().sorted(), cells.keys().sorted().map(place => cells[place])),
   )
   claim (result is none) == every _, levels in cells {
-    every level in levels { level is none }
+    every nutrient: Nutrient { levels.of(nutrient) is none }
   }
 
   places = cells.keys().sorted()
@@ -85,14 +95,16 @@ pub proof fn order_is_ignored(a: Map<Place, Readings>, b: Map<Place, Readings>) 
   )
 }
 
+const all_blank = Readings { nitrogen: none, phosphorus: none, potassium: none }
+
 fn Field.of_readings(places: [Place], readings: [Readings]) -> Field? {
   require places.size == readings.size
   claim if result is some(field) { field.is_made_from(places, readings) }
   claim (result is none) == every levels in readings {
-    every level in levels { level is none }
+    every nutrient: Nutrient { levels.of(nutrient) is none }
   }
 
-  if readings.all(levels => levels.all(level => level is none)) { return none }
+  if readings.all(levels => levels == all_blank) { return none }
 
   grid = Grid.outlined(places)
   nitrogen = survey_layer(grid, readings, :nitrogen)
@@ -111,7 +123,11 @@ fn Field.of_readings(places: [Place], readings: [Readings]) -> Field? {
   Field {
     grid,
     mixes,
-    source: :survey([nitrogen.measured, phosphorus.measured, potassium.measured]),
+    source: :survey(PerNutrient {
+      nitrogen: nitrogen.measured,
+      phosphorus: phosphorus.measured,
+      potassium: potassium.measured,
+    }),
   }
 }
 
@@ -121,9 +137,9 @@ data SurveyLayer { levels: List<F64>, measured: Size }
 fn survey_layer(grid: Grid, readings: [Readings], nutrient: Nutrient) -> SurveyLayer {
   require readings.size == grid.area
   claim result.levels.size == grid.area
-  claim is_layer(result.levels, result.measured, grid, entries_of(readings, Int(nutrient)))
+  claim is_layer(result.levels, result.measured, grid, readings.map(levels => levels.of(nutrient)))
 
-  entries = readings.map(levels => levels[Int(nutrient)])
+  entries = readings.map(levels => levels.of(nutrient))
   measured = entries.count(entry => entry is not none)
   levels = if measured == 0 { List.filled(grid.area, 0.0) } else { blanks.filled(grid, entries) }
   SurveyLayer { levels, measured }

@@ -1,6 +1,6 @@
 import random
-import ./zoning_model { ModelMerge, model_zones }
 import ./pictures { picture_of, speckle_with_holes, zoning_of }
+import ./zoning_model { ModelMerge, model_zones }
 
 // Returns each merge as the zone that went and the zone that took it.
 fn merges_of(rows: [Str], min_area: Int) -> List<(Size, Size)> {

@@ -1,7 +1,7 @@
 import random
 import ./merging
-import ./zoning_model { model_move }
 import ./pictures { move_of, picture_of, speckle_with_holes, zoning_of }
+import ./zoning_model { model_move }
 
 test "a move is a column, a row and a zone, each counted from 1" {
   expect Move.read("5,2:3") == Move { text: "5,2:3", column: 4, row: 1, zone: 2 }

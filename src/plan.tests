@@ -1,6 +1,6 @@
 import random
-import ./zoning_model { model_zones }
 import ./pictures { move_of, picture_of, plan_of, speckle_with_holes }
+import ./zoning_model { model_zones }
 
 fn mix(nitrogen: F64) -> Mix {
   Mix { nitrogen, phosphorus: 2.0 * nitrogen, potassium: 10.0 * nitrogen }

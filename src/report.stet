@@ -27,7 +27,7 @@ fn overview(plan: Plan, source: Source, zone_count: Size) -> Text {
   classes = Set.of(plan.class_of).size
   var text = "Field: {grid.width} x {grid.height}, {cell_count(grid.area)}\n"
   if source is :survey(measured) {
-    counts = Nutrient.all.map(nutrient => "{nutrient.name} {measured[Int(nutrient)]}")
+    counts = Nutrient.all.map(nutrient => "{nutrient.name} {measured.of(nutrient)}")
     text += "Measured cells: {counts.join(", ")}\n"
   }
 

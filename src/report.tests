@@ -1,6 +1,7 @@
 import random
-import ./zoning_model { ModelMerge, model_zones }
+import ./field { survey_with }
 import ./pictures { move_of, picture_of, plan_of, speckle_with_holes }
+import ./zoning_model { ModelMerge, model_zones }
 
 fn report_of(rows: [Str], min_area: Int) -> Text { render(plan_of(rows, min_area), :synthetic) }
 
@@ -237,13 +238,13 @@ test "an outside cell gets more dots when the labels get longer" {
 }
 
 test "a survey's report counts what was measured, and has no mean for a blank nutrient" {
-  (measured, counts, means) = each(
-    ([Size(0), 2, 1], "nitrogen 0, phosphorus 2, potassium 1", "    -       10.00      50.00"),
-    ([Size(1), 0, 2], "nitrogen 1, phosphorus 0, potassium 2", " 5.00           -      50.00"),
-    ([Size(2), 1, 0], "nitrogen 2, phosphorus 1, potassium 0", " 5.00       10.00          -"),
+  (source, counts, means) = each(
+    (survey_with(0, 2, 1), "nitrogen 0, phosphorus 2, potassium 1", "    -       10.00      50.00"),
+    (survey_with(1, 0, 2), "nitrogen 1, phosphorus 0, potassium 2", " 5.00           -      50.00"),
+    (survey_with(2, 1, 0), "nitrogen 2, phosphorus 1, potassium 0", " 5.00       10.00          -"),
   )
 
-  text = render(plan_of(["19"], 2), :survey(measured))
+  text = render(plan_of(["19"], 2), source)
   expect text.starts_with("Field: 2 x 1, 2 cells\nMeasured cells: {counts}\nFertility classes: ")
   expect text.contains(" {means}\n")
 }

@@ -5,6 +5,17 @@ import ./grid { Grid, Length }
 
 pub type Nutrient = nitrogen | phosphorus | potassium
 
+// A value for each nutrient, by name as in a Mix.
+pub data PerNutrient<T: Copy> { nitrogen: T, phosphorus: T, potassium: T }
+
+pub fn PerNutrient.of(self, nutrient: Nutrient) -> T {
+  match nutrient {
+    :nitrogen => @nitrogen
+    :phosphorus => @phosphorus
+    :potassium => @potassium
+  }
+}
+
 // A level of each nutrient.
 pub data Mix { nitrogen: F64, phosphorus: F64, potassium: F64 }
 pub Mix is vector

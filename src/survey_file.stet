@@ -2,12 +2,8 @@
 import csv
 import unicode
 import ./grid { Place }
-import ./soil { Level, Nutrient }
-
-pub const max_side = 2000
-
-// What the lab found in one cell, in the order of `Nutrient.all`. A blank is none.
-pub type Readings = [Level?; 3]
+import ./soil { Level, Nutrient, PerNutrient }
+import ./survey { Readings, max_side }
 
 pub data BadLine { line: Size, problem: Text }
 
@@ -67,18 +63,18 @@ fn next_with_values(edit lines: csv.Reader) -> Bool {
 }
 
 // How many values a line has, and which of them is which.
-data Header { size: Size, column: Size, row: Size, levels: [Size; 3] }
+data Header { size: Size, column: Size, row: Size, levels: PerNutrient<Size> }
 
 fn Header.read(lines: csv.Reader) -> Header {
   Header {
     size: lines.row.size,
     column: find_name(lines, "column"),
     row: find_name(lines, "row"),
-    levels: [
-      find_name(lines, "nitrogen"),
-      find_name(lines, "phosphorus"),
-      find_name(lines, "potassium"),
-    ],
+    levels: PerNutrient {
+      nitrogen: find_name(lines, "nitrogen"),
+      phosphorus: find_name(lines, "phosphorus"),
+      potassium: find_name(lines, "potassium"),
+    },
   }
 }
 
@@ -100,8 +96,12 @@ fn Header.read_cell(self, lines: csv.Reader) -> (Place, Readings) {
 
   column = read_position(lines, @column, "column")
   row = read_position(lines, @row, "row")
-  var readings: Readings = [none; 3]
-  for at, nutrient in Nutrient.all { readings[at] = read_level(lines, @levels[at], nutrient) }
+  readings = Readings {
+    nitrogen: read_level(lines, @levels.nitrogen, :nitrogen),
+    phosphorus: read_level(lines, @levels.phosphorus, :phosphorus),
+    potassium: read_level(lines, @levels.potassium, :potassium),
+  }
+
   (Place { row, column }, readings)
 }
 

@@ -24,18 +24,21 @@ test "a cell is read however a spreadsheet has saved it" {
     "{header}\n03,+2,15E-1,,2.0e+1\n",
   )
 
-  expect only_cell(file) == (Place { row: 1, column: 2 }, [some(1.5), none, some(20.0)])
+  expect only_cell(file)
+    == (Place { row: 1, column: 2 }, Readings { nitrogen: 1.5, phosphorus: none, potassium: 20.0 })
 }
 
 test "a byte that isn't UTF-8 only matters in a column that's read" {
-  expect only_cell(concat(["{header},note\n1,1,5,,,pr", [0xe9], "\n"])).1 == [some(5.0), none, none]
+  expect only_cell(concat(["{header},note\n1,1,5,,,pr", [0xe9], "\n"])).1
+    == Readings { nitrogen: 5.0, phosphorus: none, potassium: none }
   expect refusal_of(concat(["{header}\n1,1,5", [0xe9], ",,\n"])).starts_with("line 2: nitrogen")
 }
 
 test "the ends of each range are allowed, and -0 is 0" {
   (place, readings) = only_cell("{header}\n2000,2000,0,1000000,-0.0\n")
   expect place == Place { row: 1999, column: 1999 }
-  expect readings.map(level => level?.to_fixed(2) else "") == ["0.00", "1000000.00", "0.00"]
+  expect Nutrient.all.map(nutrient => readings.of(nutrient)?.to_fixed(2) else "")
+    == ["0.00", "1000000.00", "0.00"]
 }
 
 test "a bad header is refused" {

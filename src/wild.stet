@@ -2,7 +2,7 @@
 // spot, so they're only warned of.
 import ./grid { Place }
 import ./soil { Level, Nutrient }
-import ./survey_file { Readings }
+import ./survey { Readings }
 
 pub data WildReading { nutrient: Nutrient, level: Level, place: Place, median: Level }
 
@@ -21,9 +21,9 @@ pub fn find(cells: Map<Place, Readings>, nutrient: Nutrient) -> WildReading? {
   claim if result is some(wild) {
     wild.nutrient == nutrient
       and cells.get(wild.place) is some(own)
-      and own[Int(nutrient)] == wild.level
+      and own.of(nutrient) == wild.level
       and every place, readings in cells {
-        if readings[Int(nutrient)] is some(level) {
+        if readings.of(nutrient) is some(level) {
           level < wild.level or (level == wild.level and wild.place <= place)
         }
       }
@@ -36,16 +36,16 @@ pub fn find(cells: Map<Place, Readings>, nutrient: Nutrient) -> WildReading? {
   var first: Place? = none
   for place, readings in cells {
     invariant if first is some(found) {
-      cells.get(found) is some(own) and own[Int(nutrient)] == level
+      cells.get(found) is some(own) and own.of(nutrient) == level
     }
 
     invariant every other, own in cells {
-      if not _rest.has(other) and own[Int(nutrient)] == level {
+      if not _rest.has(other) and own.of(nutrient) == level {
         first is some(found) and found <= other
       }
     }
 
-    if readings[Int(nutrient)] == level { first = min(first else place, place) }
+    if readings.of(nutrient) == level { first = min(first else place, place) }
   }
 
   place = first else panic("the level came from a cell")
@@ -54,10 +54,10 @@ pub fn find(cells: Map<Place, Readings>, nutrient: Nutrient) -> WildReading? {
 
 fn measured(cells: Map<Place, Readings>, nutrient: Nutrient) -> List<Level> {
   claim every _, readings in cells {
-    if readings[Int(nutrient)] is some(level) { result.has(level) }
+    if readings.of(nutrient) is some(level) { result.has(level) }
   }
 
-  cells.filter_map((_, readings) => readings[Int(nutrient)])
+  cells.filter_map((_, readings) => readings.of(nutrient))
 }
 
 // With an even count, it's the higher of the middle two.

@@ -12,12 +12,12 @@ pub data Sample { place: Spot, level: Level }
 data Blank { place: Spot, cell: Size }
 
 // The cells that were measured, in reading order.
-pub spec fn samples_of(grid: Grid, measured: [Level?]) -> [Sample] {
-  last = measured.last() else return []
-  earlier = samples_of(grid, measured[..measured.size - 1])
+pub spec fn samples_of(grid: Grid, entries: [Level?]) -> [Sample] {
+  last = entries.last() else return []
+  earlier = samples_of(grid, entries[..entries.size - 1])
   if last is some(level)
-      and measured.size <= grid.area
-      and Spot.of(grid.place(measured.size - 1)) is some(place) {
+      and entries.size <= grid.area
+      and Spot.of(grid.place(entries.size - 1)) is some(place) {
     earlier + [Sample { place, level }]
   } else {
     earlier
@@ -57,38 +57,39 @@ pub spec fn is_mean_of(level: F64, samples: [Sample], place: Place) -> Bool {
 }
 
 // A measured level is never changed, and a blank is filled from just its nearest samples.
-pub spec fn is_filled(levels: [F64], grid: Grid, measured: [Level?]) -> Bool {
-  levels.size == grid.area and measured.size == grid.area and every cell, entry in measured {
+pub spec fn is_filled(levels: [F64], grid: Grid, entries: [Level?]) -> Bool {
+  levels.size == grid.area and entries.size == grid.area and every cell, entry in entries {
     place = grid.place(cell)
     match entry {
       some(level) => levels[cell] == level
-      none => is_mean_of(levels[cell], sources(samples_of(grid, measured), place), place)
+      none => is_mean_of(levels[cell], sources(samples_of(grid, entries), place), place)
     }
   }
 }
 
 // Returns each cell's level: the measured one, or else a weighted mean of the nearest samples.
-pub fn filled(grid: Grid, measured: [Level?]) -> List<F64> {
-  require measured.size == grid.area and measured.any(level => level is not none)
+// `entries` has each cell's measured level, or none for a blank.
+pub fn filled(grid: Grid, entries: [Level?]) -> List<F64> {
+  require entries.size == grid.area and entries.any(level => level is not none)
   require grid.width <= max_side and grid.height <= max_side
-  claim is_filled(result, grid, measured)
+  claim is_filled(result, grid, entries)
 
   var samples = List<Sample>(), blanks = List<Blank>()
-  for cell, entry in measured {
-    invariant identical(samples, samples_of(grid, measured[..cell]))
-    invariant samples.size > 0 or every each in measured[..cell] { each is none }
+  for cell, entry in entries {
+    invariant identical(samples, samples_of(grid, entries[..cell]))
+    invariant samples.size > 0 or every each in entries[..cell] { each is none }
     invariant every sample in samples {
       grid.cell_at(sample.place.row, sample.place.column) is some(each)
         and each < cell
-        and measured[each] is not none
+        and entries[each] is not none
     }
 
     invariant every blank in blanks {
-      blank.cell < cell and measured[blank.cell] is none and blank.place == grid.place(blank.cell)
+      blank.cell < cell and entries[blank.cell] is none and blank.place == grid.place(blank.cell)
     }
 
     invariant every each in 0..cell {
-      measured[each] is not none or blanks.has(Blank { place: grid.place(each), cell: each })
+      entries[each] is not none or blanks.has(Blank { place: grid.place(each), cell: each })
     }
 
     place = grid.place(cell)
@@ -98,7 +99,7 @@ pub fn filled(grid: Grid, measured: [Level?]) -> List<F64> {
     }
   }
 
-  var levels = measured.map(entry => F64(entry else 0.0))
+  var levels = entries.map(entry => F64(entry else 0.0))
   fill(edit levels, blanks, samples)
   levels
 }

@@ -25,17 +25,17 @@ test "a fifth sample counts only if it's as near as the fourth" {
 test "equal levels fill a field with exactly that level" {
   level: Level = each(0.1, 150.1, 999_999.99, 1_000_000.0, 5e-324)
   grid = rectangle(9, 7)
-  measured = List.filled_by(63, cell => if cell % 11 == 0 { some(level) } else { none })
-  expect filled(grid, measured).all(each => each == level)
+  entries = List.filled_by(63, cell => if cell % 11 == 0 { some(level) } else { none })
+  expect filled(grid, entries).all(each => each == level)
 }
 
 // A blank comes from its four nearest samples and any others as near as the fourth, or from all if
 // there are fewer. Each is returned as its squared distance and its level.
-fn model_sources(width: Int, squares: [Int], measured: [Level?], square: Int) -> List<(Int, F64)> {
+fn model_sources(width: Int, squares: [Int], entries: [Level?], square: Int) -> List<(Int, F64)> {
   var samples = List<(Int, F64)>()
   for cell, other in squares {
     (x, y) = (other % width - square % width, other / width - square / width)
-    if measured[cell] is some(level) { samples.push((x * x + y * y, level)) }
+    if entries[cell] is some(level) { samples.push((x * x + y * y, level)) }
   }
 
   distances = samples.map(sample => sample.0).sorted()
@@ -47,19 +47,19 @@ fn expect_same_as_model(seed: u64, width: Size, height: Size, one_in: Int) {
   picture = speckle_with_holes(edit rng, width * height, 1)
   squares = List.filled_by(picture.size, at => at).filter(at => picture[at] is not none)
   sure = rng.below(squares.size)
-  measured = List.filled_by(squares.size, cell => {
+  entries = List.filled_by(squares.size, cell => {
     if cell == sure or rng.below(one_in) == 0 { Level.of(rng.float() * 500.0) } else { none }
   })
 
-  levels = filled(grid_of(picture_of(width, picture).map(row => row[..])), measured)
+  levels = filled(grid_of(picture_of(width, picture).map(row => row[..])), entries)
   expect levels.size == squares.size
   for cell, square in squares {
-    if measured[cell] is some(level) {
+    if entries[cell] is some(level) {
       expect levels[cell] == level
       continue
     }
 
-    sources = model_sources(width, squares, measured, square)
+    sources = model_sources(width, squares, entries, square)
     mean = sources.sum(((distance, level)) => level / F64(distance))
       / sources.sum(((distance, _)) => 1.0 / F64(distance))
 

@@ -5,12 +5,12 @@ import ./soil { Layers, Level, Mix, Nutrient, PerNutrient }
 import ./survey { Readings }
 
 // Where the levels came from. A survey has the number of cells in which each nutrient was measured.
-pub type Source = synthetic | survey(measured: PerNutrient<Size>)
+pub type Source = synthetic | survey(sample_counts: PerNutrient<Size>)
 
 // A nutrient that's blank throughout has a level of 0 in every cell. It doesn't vary, so it plays
 // no part in the classes, but that level must never be shown.
 fn Source.is_blank(self, nutrient: Nutrient) -> Bool {
-  self is :survey(measured) and measured.of(nutrient) == 0
+  self is :survey(sample_counts) and sample_counts.of(nutrient) == 0
 }
 
 // Writes one of a mix's levels to two decimals, unless that nutrient is blank throughout.
@@ -30,30 +30,30 @@ spec fn Field.is_made_from(self, places: [Place], readings: [Readings]) -> Bool 
   @grid.area == places.size
     and @mixes.size == places.size
     and (every cell, place in places { @grid.place(cell) == place })
-    and @source is :survey(measured)
+    and @source is :survey(sample_counts)
     and is_layer(
       @mixes.map(mix => mix.nitrogen),
-      measured.nitrogen,
+      sample_counts.nitrogen,
       @grid,
       readings.map(levels => levels.nitrogen),
     )
     and is_layer(
       @mixes.map(mix => mix.phosphorus),
-      measured.phosphorus,
+      sample_counts.phosphorus,
       @grid,
       readings.map(levels => levels.phosphorus),
     )
     and is_layer(
       @mixes.map(mix => mix.potassium),
-      measured.potassium,
+      sample_counts.potassium,
       @grid,
       readings.map(levels => levels.potassium),
     )
 }
 
-spec fn is_layer(levels: [F64], measured: Int, grid: Grid, entries: [Level?]) -> Bool {
-  measured == entries.count(entry => entry is not none)
-    and if measured == 0 {
+spec fn is_layer(levels: [F64], sample_count: Int, grid: Grid, entries: [Level?]) -> Bool {
+  sample_count == entries.count(entry => entry is not none)
+    and if sample_count == 0 {
       every level in levels { level == 0.0 }
     } else {
       blanks.is_filled(levels, grid, entries)
@@ -124,23 +124,33 @@ fn Field.of_readings(places: [Place], readings: [Readings]) -> Field? {
     grid,
     mixes,
     source: :survey(PerNutrient {
-      nitrogen: nitrogen.measured,
-      phosphorus: phosphorus.measured,
-      potassium: potassium.measured,
+      nitrogen: nitrogen.sample_count,
+      phosphorus: phosphorus.sample_count,
+      potassium: potassium.sample_count,
     }),
   }
 }
 
 // One nutrient's level in each cell, and how many of them were measured.
-data SurveyLayer { levels: List<F64>, measured: Size }
+data SurveyLayer { levels: List<F64>, sample_count: Size }
 
 fn survey_layer(grid: Grid, readings: [Readings], nutrient: Nutrient) -> SurveyLayer {
   require readings.size == grid.area
   claim result.levels.size == grid.area
-  claim is_layer(result.levels, result.measured, grid, readings.map(levels => levels.of(nutrient)))
+  claim is_layer(
+    result.levels,
+    result.sample_count,
+    grid,
+    readings.map(levels => levels.of(nutrient)),
+  )
 
   entries = readings.map(levels => levels.of(nutrient))
-  measured = entries.count(entry => entry is not none)
-  levels = if measured == 0 { List.filled(grid.area, 0.0) } else { blanks.filled(grid, entries) }
-  SurveyLayer { levels, measured }
+  sample_count = entries.count(entry => entry is not none)
+  levels = if sample_count == 0 {
+    List.filled(grid.area, 0.0)
+  } else {
+    blanks.filled(grid, entries)
+  }
+
+  SurveyLayer { levels, sample_count }
 }

@@ -26,8 +26,8 @@ fn overview(plan: Plan, source: Source, zone_count: Size) -> Text {
   grid = plan.zoning.grid
   classes = Set.of(plan.class_of).size
   var text = "Field: {grid.width} x {grid.height}, {cell_count(grid.area)}\n"
-  if source is :survey(measured) {
-    counts = Nutrient.all.map(nutrient => "{nutrient.name} {measured.of(nutrient)}")
+  if source is :survey(sample_counts) {
+    counts = Nutrient.all.map(nutrient => "{nutrient.name} {sample_counts.of(nutrient)}")
     text += "Measured cells: {counts.join(", ")}\n"
   }
 

@@ -14,8 +14,9 @@ pub WildReading is Shown {
 
 // Returns the nutrient's highest measured level, if that's more than four times their median.
 pub fn find(cells: Map<Place, Readings>, nutrient: Nutrient) -> WildReading? {
-  claim (result is not none)
-    == any level in measured(cells, nutrient) { level > 4.0 * median(measured(cells, nutrient)) }
+  claim (result is not none) == any level in measured_levels(cells, nutrient) {
+    level > 4.0 * median(measured_levels(cells, nutrient))
+  }
 
   // It names the highest level that was measured, and the first cell that has it.
   claim if result is some(wild) {
@@ -29,7 +30,7 @@ pub fn find(cells: Map<Place, Readings>, nutrient: Nutrient) -> WildReading? {
       }
   }
 
-  levels = measured(cells, nutrient)
+  levels = measured_levels(cells, nutrient)
   level = try levels.max()
   if not is_wild(level, levels) { return none }
 
@@ -52,7 +53,7 @@ pub fn find(cells: Map<Place, Readings>, nutrient: Nutrient) -> WildReading? {
   WildReading { nutrient, level, place, median: median(levels) }
 }
 
-fn measured(cells: Map<Place, Readings>, nutrient: Nutrient) -> List<Level> {
+fn measured_levels(cells: Map<Place, Readings>, nutrient: Nutrient) -> List<Level> {
   claim every _, readings in cells {
     if readings.of(nutrient) is some(level) { result.has(level) }
   }

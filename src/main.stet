@@ -8,9 +8,11 @@ import ./grid { Grid, Length }
 import ./moving { Move }
 import ./plan
 import ./report
-import ./soil { Layer, Layers, Nutrient }
-import ./survey_file { JoinedLines, Survey }
-import ./wild { WildReading }
+import ./soil { Layer, Layers }
+import ./survey_file
+import ./warnings { Warnings }
+
+const program: Literal = "soil-zones"
 
 type MinArea = Int where it >= 1
 
@@ -45,10 +47,9 @@ Options is cli.Cli {
   moves as "--move COLUMN,ROW:ZONE"
 }
 
-// Returns none if there are too many cells to count.
-fn Options.grid(self) -> Grid? { Grid.of(@width else 36, @height else 18) }
-
-fn Options.synthetic_field(self, grid: Grid) -> Field {
+fn Options.synthetic_field(self) -> Field {
+  grid = Grid.of(@width else 36, @height else 18)
+    else fail cli.invalid(program, "--width times --height is too many cells")
   layers = Layers {
     nitrogen: @nitrogen else Layer { low: 5.0, high: 45.0 },
     phosphorus: @phosphorus else Layer { low: 8.0, high: 60.0 },
@@ -66,6 +67,9 @@ fn Options.output(self, take field: Field) -> Text {
 
 // The output for some options, and the survey that they name. A claim can only call code that
 // always gives the same answer, so this depends on nothing else.
+//
+// The defaults are written out again here and in main's claims, so that a slip in the code can't
+// change what it's checked against.
 spec fn Options.is_synthetic_output(self, text: [u8]) -> Bool {
   grid = Grid.of(@width else 36, @height else 18) else return false
   layers = Layers {
@@ -94,43 +98,58 @@ spec fn Options.is_output_of(self, field: Field, text: [u8]) -> Bool {
     }
 }
 
+fn read_options() -> Options {
+  options = cli.read<Options>(program)
+  if options.survey is not none and survey_count() > 1 {
+    fail cli.invalid(program, "--survey can't be given more than once")
+  }
+
+  options
+}
+
 // `cli.read` keeps just the last value of an option, and would call a List repeatable in `--help`.
 // Once it has accepted the arguments, any that looks like this option is this option.
 fn survey_count() -> Int {
   Env.args().count(argument => argument == "--survey" or argument.starts_with("--survey="))
 }
 
+// The field to zone, and what to warn of once its output has been printed.
+data Input { field: Field, warnings: Warnings }
+
+fn Options.input(self) -> Input {
+  if @survey is some(name) { return read_survey(name.path()) }
+  Input { field: @synthetic_field(), warnings: Warnings.empty() }
+}
+
+data BadSurvey { problem: Text }
+
+fn read_survey(path: Path) -> Input {
+  file = io.read(path) catch e { fail BadSurvey { problem: "can't read the survey: {e}" } }
+  survey = survey_file.read(file) catch e { fail BadSurvey { problem: "{e}" } }
+  warnings = Warnings.of(survey)
+  field = Field.surveyed(survey.cells)
+    else fail BadSurvey { problem: "the survey has no measured level" }
+  Input { field, warnings }
+}
+
 fn refuse(reason: Str) -> u8 {
-  io.print_error("soil-zones: {reason}")
+  io.print_error("{program}: {reason}")
   2
 }
 
 // Returns the exit code.
 fn print_output(text: Str) -> u8 {
   io.write_stdout(text) catch e {
-    return io.report(1, "soil-zones: the output is incomplete: {e}")
+    return io.report(1, "{program}: the output is incomplete: {e}")
   }
 
   0
 }
 
-data Warnings { joined: List<JoinedLines> = [], wild: List<WildReading> = [] }
-
-fn Warnings.of(survey: Survey) -> Warnings {
-  Warnings {
-    joined: survey.joined,
-    wild: Nutrient.all.filter_map(nutrient => wild.find(survey.cells, nutrient)),
-  }
-}
-
 // There can be millions, so they're written all at once.
 fn warn(warnings: Warnings) {
-  var text = ""
-  for lines in warnings.joined { text += "soil-zones: warning: {lines}\n" }
-  for reading in warnings.wild { text += "soil-zones: warning: {reading}\n" }
-
   // If this fails there's nowhere to say so, and it mustn't change the exit code.
-  _ = Stderr.write(text)
+  _ = Stderr.write(warnings.render("{program}: warning: "))
 }
 
 fn main() -> u8 {
@@ -169,21 +188,12 @@ fn main() -> u8 {
   claim before warn(_) { io.write_stdout called }
   claim if io.write_stdout returned _ { result == 0 }
 
-  options = cli.read<Options>("soil-zones") catch e { return cli.report(e) }
-  var warnings = Warnings {}
-  field = if options.survey is some(name) {
-    if survey_count() > 1 {
-      return cli.report(cli.invalid("soil-zones", "--survey can't be given more than once"))
+  options = read_options() catch e { return cli.report(e) }
+  Input { field, warnings } = options.input() catch e {
+    return match e {
+      cli.Error(error) => cli.report(error)
+      BadSurvey(survey) => refuse(survey.problem)
     }
-
-    file = io.read(name.path()) catch e { return refuse("can't read the survey: {e}") }
-    survey = survey_file.read(file) catch e { return refuse("{e}") }
-    warnings = Warnings.of(survey)
-    Field.surveyed(survey.cells) else return refuse("the survey has no measured level")
-  } else {
-    grid = options.grid()
-      else return cli.report(cli.invalid("soil-zones", "--width times --height is too many cells"))
-    options.synthetic_field(grid)
   }
 
   text = options.output(field) catch e { return refuse("{e}") }

@@ -3,26 +3,13 @@ import csv
 import unicode
 import ./grid { Place }
 import ./soil { Level, Nutrient, PerNutrient }
-import ./survey { Readings, max_side }
+import ./survey { JoinedLines, Readings, Survey, max_side }
 
 pub data BadLine { line: Size, problem: Text }
 
 pub BadLine is Shown {
   fn text(self) -> Text { "line {@line}: {@problem}" }
 }
-
-// A cell or a header that's written over several lines. That may be a long note, or else stray
-// quotes that have swallowed other cells.
-pub data JoinedLines { first: Size, last: Int }
-
-pub JoinedLines is Shown {
-  fn text(self) -> Text {
-    "a quote joined lines {@first} to {@last}, so they were read as one"
-  }
-}
-
-// `joined` is in the file's order.
-pub data Survey { cells: Map<Place, Readings>, joined: List<JoinedLines> }
 
 // Fails at the first line that's wrong.
 pub fn read(file: [u8]) -> Survey {

@@ -1,19 +1,41 @@
-// Finds the readings that are so high that they may be slips. It can't tell a slip from a real hot
-// spot, so they're only warned of.
+// What a survey is warned of, in what order and in what words.
+part proofs/warnings
+
 import ./grid { Place }
 import ./soil { Level, Nutrient }
-import ./survey { Readings }
+import ./survey { JoinedLines, Readings, Survey }
 
-pub data WildReading { nutrient: Nutrient, level: Level, place: Place, median: Level }
+// A reading that's so high that it may be a slip. It may also be a real hot spot, so it's kept.
+data WildReading { nutrient: Nutrient, level: Level, place: Place, median: Level }
 
-pub WildReading is Shown {
-  fn text(self) -> Text {
-    "{@nutrient.name} of {@level} at {@place} is more than four times the median of {@median}"
+pub type Warnings { joined: List<JoinedLines>, wild: List<WildReading> }
+
+pub fn Warnings.empty() -> Warnings { Warnings { joined: [], wild: [] } }
+
+pub fn Warnings.of(survey: Survey) -> Warnings {
+  Warnings {
+    joined: survey.joined,
+    wild: Nutrient.all.filter_map(nutrient => find_wild(survey.cells, nutrient)),
   }
 }
 
+// Writes a line for each warning, which begins with `prefix`.
+pub fn Warnings.render(self, prefix: Str) -> Text {
+  var text = ""
+  for JoinedLines { first, last } in @joined {
+    text += "{prefix}a quote joined lines {first} to {last}, so they were read as one\n"
+  }
+
+  for wild in @wild {
+    text += "{prefix}{wild.nutrient.name} of {wild.level} at {wild.place}"
+    text += " is more than four times the median of {wild.median}\n"
+  }
+
+  text
+}
+
 // Returns the nutrient's highest measured level, if that's more than four times their median.
-pub fn find(cells: Map<Place, Readings>, nutrient: Nutrient) -> WildReading? {
+fn find_wild(cells: Map<Place, Readings>, nutrient: Nutrient) -> WildReading? {
   claim (result is not none) == any level in measured_levels(cells, nutrient) {
     level > 4.0 * median(measured_levels(cells, nutrient))
   }
@@ -81,20 +103,4 @@ fn is_wild(level: Level, levels: [Level]) -> Bool {
 
   proof count_reaches(ordered, levels.size / 2, each => level > 4.0 * each)
   levels.count(each => level > 4.0 * each) > levels.size / 2
-}
-
-// If the levels that pass a test come first, their count says whether the one at `at` is among
-// them.
-proof fn count_reaches(levels: [Level], at: Int, passes: fn(Level) -> Bool) {
-  require 0 <= at < levels.size
-  require every each in 1..levels.size {
-    if passes(levels[each]) { passes(levels[each - 1]) }
-  }
-
-  claim (levels.count(passes) > at) == passes(levels[at])
-
-  if levels.size > 1 {
-    count_reaches(levels[..levels.size - 1], min(at, levels.size - 2), passes)
-    count_reaches(levels[..levels.size - 1], levels.size - 2, passes)
-  }
 }

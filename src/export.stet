@@ -4,7 +4,7 @@ import ./plan { Plan }
 import ./soil { Nutrient }
 
 pub fn render(plan: Plan, source: Source) -> Text {
-  main_class_of = Map.of(plan.summaries(), summary => (Int(summary.zone), summary.main_class))
+  main_class_of = Map.of(plan.summaries(), summary => (summary.zone, summary.main_class))
   var text = "column,row,zone,class,nitrogen,phosphorus,potassium\n"
   for cell, zone in plan.zoning.zone_of {
     place = plan.zoning.grid.place(cell)

@@ -52,12 +52,12 @@ fn map_labels(count: Size) -> List<Text> {
 }
 
 fn zone_map(plan: Plan, summaries: [Summary], labels: [Text]) -> Text {
-  var position_of = Map<Int, Int>(), text = ""
+  var position_of = Map<Size, Size>(), text = ""
   for position, summary in summaries { position_of[summary.zone] = position }
   grid = plan.zoning.grid
   outside = ".".repeat(labels[0].size)
   for row in 0..grid.height {
-    var left: Int? = none
+    var left: Size? = none
     for column in 0..grid.width {
       here = grid.cell_at(row, column).map(cell => plan.zoning.zone_of[cell])
       if column > 0 {

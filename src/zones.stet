@@ -6,12 +6,12 @@ import ./grid { Grid }
 // Zones are indexed from 0 here, and shown to the user from 1.
 pub type Zoning {
   pub readonly grid: Grid,
-  pub readonly zone_of: List<Int>,          // Each cell's zone.
+  pub readonly zone_of: List<Size>,         // Each cell's zone.
   pub readonly cells_of: List<List<Size>>,  // Each zone's cells.
 }
   // Every cell belongs to exactly one zone, and that zone lists it once.
   claim @zone_of.size == @grid.area
-  claim every zone in @zone_of { 0 <= zone < @cells_of.size }
+  claim every zone in @zone_of { zone < @cells_of.size }
   claim every zone, cells in @cells_of { lists_zone(cells, @zone_of, zone) }
 
   // The zones' areas add up to the field's.
@@ -21,7 +21,7 @@ pub type Zoning {
   claim every cells in @cells_of { is_connected(@grid, cells) }
 
 // `cells` has each cell of the zone once, and nothing else.
-pub spec fn lists_zone(cells: [Size], zone_of: [Int], zone: Int) -> Bool {
+pub spec fn lists_zone(cells: [Size], zone_of: [Size], zone: Size) -> Bool {
   every cell: Size {
     cells.count_of(cell) == Int(cell < zone_of.size and zone_of[cell] == zone)
   }
@@ -67,7 +67,7 @@ pub spec fn is_one_class(cells: [Size], class_of: [Size]) -> Bool {
 }
 
 // Each neighbor that has the cell's class is in the cell's zone.
-pub spec fn joins_its_class(grid: Grid, class_of: [Size], zone_of: [Int], cell: Size) -> Bool {
+pub spec fn joins_its_class(grid: Grid, class_of: [Size], zone_of: [Size], cell: Size) -> Bool {
   every other: Size {
     if grid.share_edge(cell, other) and class_of.get(other) == class_of.get(cell) {
       zone_of.get(other) == zone_of.get(cell)
@@ -76,13 +76,14 @@ pub spec fn joins_its_class(grid: Grid, class_of: [Size], zone_of: [Int], cell: 
 }
 
 // Read cell by cell, a zone never appears until all of the lower-numbered ones have.
-pub spec fn is_in_reading_order(zone_of: [Int]) -> Bool {
+pub spec fn is_in_reading_order(zone_of: [Size]) -> Bool {
   every cell, zone in zone_of {
     every lower in 0..zone { zone_of[..cell].has(lower) }
   }
 }
 
-const unassigned = -1
+// The largest Size marks a cell that has no zone yet, since no list of zones can be that long.
+const unassigned: Size = 1 << 56
 
 // Makes a zone of each patch of cells that have the same class and are joined by edges. The zones
 // are in the reading order of their first cells.
@@ -98,7 +99,7 @@ pub fn Zoning.of_classes(grid: Grid, class_of: [Size]) -> Zoning {
   for start in 0..grid.area {
     // Every earlier cell has a zone, so none is left without one at the end.
     invariant every cell in 0..start { zone_of[cell] != unassigned }
-    invariant every zone in zone_of { unassigned <= zone < cells_of.size }
+    invariant every zone in zone_of { zone == unassigned or zone < cells_of.size }
     invariant cells_of.sum(cells => cells.size) + zone_of.count_of(unassigned) == grid.area
     invariant every cells in cells_of { is_one_class(cells, class_of) }
     invariant has_whole_patches(grid, class_of, zone_of)
@@ -107,7 +108,7 @@ pub fn Zoning.of_classes(grid: Grid, class_of: [Size]) -> Zoning {
     }
 
     invariant every cell, zone in zone_of {
-      every lower in 0..zone { cells_of[lower][0] < cell }
+      zone == unassigned or every lower in 0..zone { cells_of[lower][0] < cell }
     }
 
     if zone_of[start] == unassigned {
@@ -122,7 +123,7 @@ pub fn Zoning.of_classes(grid: Grid, class_of: [Size]) -> Zoning {
 fn fill_patch(
   grid: Grid,
   class_of: [Size],
-  edit zone_of: List<Int>,
+  edit zone_of: List<Size>,
   start: Size,
   zone: Size,
 ) -> List<Size> {
@@ -177,14 +178,14 @@ fn fill_patch(
 }
 
 // No patch has been left partly assigned.
-spec fn has_whole_patches(grid: Grid, class_of: [Size], zone_of: [Int]) -> Bool {
+spec fn has_whole_patches(grid: Grid, class_of: [Size], zone_of: [Size]) -> Bool {
   every cell, zone in zone_of {
     zone == unassigned or joins_its_class(grid, class_of, zone_of, cell)
   }
 }
 
 // `after` is `before` with `cells`, which were all unassigned, given to a new zone.
-spec fn is_filled_from(after: [Int], before: [Int], cells: [Size], zone: Int) -> Bool {
+spec fn is_filled_from(after: [Size], before: [Size], cells: [Size], zone: Size) -> Bool {
   after.size == before.size
     and lists_zone(cells, after, zone)
     and after.count_of(unassigned) + cells.size == before.count_of(unassigned)

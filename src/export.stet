@@ -2,9 +2,10 @@
 import ./field { Source }
 import ./plan { Plan }
 import ./soil { Nutrient }
+import ./summaries { summarize }
 
 pub fn render(plan: Plan, source: Source) -> Text {
-  main_class_of = Map.of(plan.summaries(), summary => (summary.zone, summary.main_class))
+  main_class_of = Map.of(summarize(plan), summary => (summary.zone, summary.main_class))
   var text = "column,row,zone,class,nitrogen,phosphorus,potassium\n"
   for cell, zone in plan.zoning.zone_of {
     place = plan.zoning.grid.place(cell)

@@ -113,6 +113,19 @@ pub spec fn keeps_zones(after: Zoning, before: Zoning, min_area: Int) -> Bool {
   }
 }
 
+pub spec fn keeps_unnamed_cells(after: Zoning, before: Zoning, moves: [Move]) -> Bool {
+  identical(after.grid, before.grid) and every cell, zone in before.zone_of {
+    after.zone_of.get(cell) == zone or any move in moves { move.names(before.grid.place(cell)) }
+  }
+}
+
+// `after` is `before` with one more entry for each move.
+pub spec fn logs_each(after: [Moved], before: [Moved], moves: [Move]) -> Bool {
+  after.size == before.size + moves.size
+    and before.is_prefix_of(after)
+    and every at, move in moves { after[before.size + at].carries_out(move) }
+}
+
 // Makes the move, or else fails and leaves the zones as they were.
 pub fn make(edit zoning: Zoning, move: Move, min_area: Int) -> Moved {
   claim succeeds == move.is_allowed(old zoning, min_area)

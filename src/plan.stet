@@ -1,9 +1,10 @@
-// Takes a field from its cells' nutrients to its finished zones, or refuses a piece that's too
-// small.
+// Takes a field from its cells' nutrients to its finished zones: it classes the cells, merges the
+// undersized zones and makes the user's moves. It refuses a piece that's too small, or a bad move.
 import ./fertility { ClassCount }
-import ./grid { Grid, Place }
+import ./grid { Grid }
 import ./merging { Merge }
 import ./moving { Move, Moved }
+import ./pieces { SmallPieces, is_small_piece, small_pieces }
 import ./soil { Mix }
 import ./zones { Zoning }
 
@@ -32,23 +33,6 @@ spec fn is_merged_by(merged: Zoning, merges: [Merge], class_of: [Size], min_area
       and zones.is_in_reading_order(first.zone_of)
       and merging.leads_to(merges, first, merged, min_area)
       and merging.keeps_large_zones(merged, first, min_area)
-  }
-}
-
-// A part of the field that shares no edge with the rest, and its first place in reading order.
-pub data Piece { first: Place, area: Size }
-
-// The field is in several pieces, and these are under the minimum area. They're in reading order.
-pub data SmallPieces { pieces: List<Piece>, min_area: Int }
-
-pub SmallPieces is Shown {
-  fn text(self) -> Text {
-    var text = "the field is in several pieces, and each needs at least {@min_area} cells:"
-    for piece in @pieces {
-      text += "\n  the piece at {piece.first} has {piece.area.with_noun("cell", "cells")}"
-    }
-
-    text
   }
 }
 
@@ -88,7 +72,9 @@ pub fn delineate(grid: Grid, take mixes: List<Mix>, classes: ClassCount, min_are
 // Makes the moves in order, or fails at the first that's refused.
 pub fn Plan.with_moves(take self, moves: [Move]) -> Plan {
   // A cell that no move names stays in its zone.
-  claim if succeeds { keeps_unnamed_cells(result.zoning, old @zoning, moves) }
+  claim if succeeds {
+    moving.keeps_unnamed_cells(result.zoning, old @zoning, moves)
+  }
 
   // No cell's own levels or class change, and nor does the log of merges.
   claim if succeeds {
@@ -105,7 +91,7 @@ pub fn Plan.with_moves(take self, moves: [Move]) -> Plan {
   }
 
   // Every move is made and logged, in order.
-  claim if succeeds { logs_each(result.moves, old @moves, moves) }
+  claim if succeeds { moving.logs_each(result.moves, old @moves, moves) }
 
   // They're only refused for a move that isn't allowed at its turn.
   claim if moves.is_empty() { succeeds and identical(result, old self) }
@@ -114,9 +100,9 @@ pub fn Plan.with_moves(take self, moves: [Move]) -> Plan {
 
   for at, move in moves {
     invariant at > 0 or identical(self, old self)
-    invariant keeps_unnamed_cells(@zoning, old @zoning, moves[..at])
+    invariant moving.keeps_unnamed_cells(@zoning, old @zoning, moves[..at])
     invariant moving.keeps_zones(@zoning, old @zoning, @min_area)
-    invariant logs_each(@moves, old @moves, moves[..at])
+    invariant moving.logs_each(@moves, old @moves, moves[..at])
     invariant any merged: Zoning {
       is_merged_by(merged, @merges, @class_of, @min_area)
         and moving.leads_to(@moves, merged, @zoning)
@@ -126,130 +112,4 @@ pub fn Plan.with_moves(take self, moves: [Move]) -> Plan {
   }
 
   self
-}
-
-spec fn keeps_unnamed_cells(after: Zoning, before: Zoning, moves: [Move]) -> Bool {
-  identical(after.grid, before.grid) and every cell, zone in before.zone_of {
-    after.zone_of.get(cell) == zone or any move in moves { move.names(before.grid.place(cell)) }
-  }
-}
-
-// `after` is `before` with one more entry for each move.
-spec fn logs_each(after: [Moved], before: [Moved], moves: [Move]) -> Bool {
-  after.size == before.size + moves.size
-    and before.is_prefix_of(after)
-    and every at, move in moves { after[before.size + at].carries_out(move) }
-}
-
-// These cells are one whole piece of the field, which is under the minimum and isn't the only one.
-pub spec fn is_small_piece(grid: Grid, cells: [Size], min_area: Int) -> Bool {
-  0 < cells.size < min(min_area, grid.area)
-    and (every cell in cells { cell < grid.area and cells.count_of(cell) == 1 })
-    and zones.is_connected(grid, cells)
-    and zones.stands_alone(grid, cells)
-}
-
-// The piece has the area of these cells, and the place of the first.
-spec fn Piece.describes(self, grid: Grid, cells: [Size]) -> Bool {
-  @area == cells.size
-    and cells.min() is some(first)
-    and first < grid.area
-    and @first == grid.place(first)
-}
-
-// A zone that merging has left undersized has no neighbor, so it's a whole piece of the field.
-fn small_pieces(zoning: Zoning, min_area: Int) -> List<Piece> {
-  proved require every cells in zoning.cells_of {
-    cells.is_empty() or cells.size >= min_area or zones.stands_alone(zoning.grid, cells)
-  }
-
-  claim every piece in result {
-    any cells in zoning.cells_of {
-      is_small_piece(zoning.grid, cells, min_area) and piece.describes(zoning.grid, cells)
-    }
-  }
-
-  claim every cells in zoning.cells_of {
-    if 0 < cells.size < min(min_area, zoning.grid.area) {
-      any piece in result { piece.describes(zoning.grid, cells) }
-    }
-  }
-
-  var pieces = List<Piece>()
-  for cells in zoning.cells_of {
-    invariant every piece in pieces {
-      any each in zoning.cells_of {
-        is_small_piece(zoning.grid, each, min_area) and piece.describes(zoning.grid, each)
-      }
-    }
-
-    if cells.size < min(min_area, zoning.grid.area) and cells.min() is some(first) {
-      pieces.push(Piece { first: zoning.grid.place(first), area: cells.size })
-    }
-  }
-
-  pieces.sorted_by(piece => piece.first)
-}
-
-// `main_class` is the class that most of the zone's cells have, or the poorest of those that tie.
-pub data Summary { zone: Size, area: Size, main_class: Size, mean: Mix }
-
-// The summary has a zone's own area, class and means.
-pub spec fn Summary.describes(self, plan: Plan) -> Bool {
-  cells = plan.zoning.cells_of.get(@zone) else return false
-  @area == cells.size
-    and @area > 0
-    and is_commonest(@main_class, plan.class_of, cells)
-    and identical(@mean, soil.mean(plan.mixes, cells))
-}
-
-pub spec fn is_commonest(class: Size, class_of: [Size], cells: [Size]) -> Bool {
-  most = cells.count(cell => class_of.get(cell) == class)
-  every other: Size {
-    count = cells.count(cell => class_of.get(cell) == other)
-    count < most or (count == most and class <= other)
-  }
-}
-
-// Describes the zones that are left, in order.
-pub fn Plan.summaries(self) -> List<Summary> {
-  claim result.sum(summary => summary.area) == @zoning.grid.area
-  claim every summary in result { summary.describes(self) }
-  claim every at in 1..result.size { result[at - 1].zone < result[at].zone }
-  claim every zone, cells in @zoning.cells_of {
-    cells.is_empty() or any summary in result { summary.zone == zone }
-  }
-
-  var summaries = List<Summary>()
-  for zone, cells in @zoning.cells_of {
-    invariant summaries.sum(summary => summary.area)
-      == @zoning.cells_of[..zone].sum(each => each.size)
-    invariant every summary in summaries { summary.zone < zone and summary.describes(self) }
-
-    if cells.is_empty() { continue }
-    summaries.push(Summary {
-      zone,
-      area: cells.size,
-      main_class: commonest_class(@class_of, cells),
-      mean: soil.mean(@mixes, cells),
-    })
-  }
-
-  summaries
-}
-
-fn commonest_class(class_of: [Size], cells: [Size]) -> Size {
-  claim is_commonest(result, class_of, cells)
-
-  var counts = Map<Size, Int>()
-  for at, cell in cells {
-    invariant every _, count in counts { count > 0 }
-    invariant every class: Size {
-      (counts.get(class) else 0) == cells[..at].count(each => class_of.get(each) == class)
-    }
-
-    counts.increment(class_of[cell])
-  }
-
-  counts.keys().min_by(class => (-counts[class], class)) else panic("the zone has cells")
 }

@@ -2,12 +2,13 @@
 import unicode
 import ./field { Source }
 import ./merging { Merge }
-import ./plan { Plan, Summary }
+import ./plan { Plan }
 import ./reasons
 import ./soil { Nutrient }
+import ./summaries { Summary, summarize }
 
 pub fn render(plan: Plan, source: Source) -> Text {
-  summaries = plan.summaries()
+  summaries = summarize(plan)
   labels = map_labels(summaries.size)
   var sections: List<Text> = [
     overview(plan, source, summaries.size),

@@ -1,6 +1,7 @@
 import random
 import ./field { survey_with }
 import ./pictures { move_of, picture_of, plan_of, speckle_with_holes }
+import ./pieces { SmallPieces }
 import ./zoning_model { ModelMerge, model_zones }
 
 fn report_of(rows: [Str], min_area: Int) -> Text { render(plan_of(rows, min_area), :synthetic) }
@@ -228,7 +229,7 @@ test "a field with holes matches the model, unless it has a small piece" (
     speckle_with_holes(edit rng, width * height, 5),
     width,
     min_area,
-  ) catch plan.SmallPieces(_) {}
+  ) catch SmallPieces(_) {}
 }
 
 test "an outside cell gets more dots when the labels get longer" {

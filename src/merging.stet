@@ -1,4 +1,6 @@
 // Merges undersized zones into their neighbors.
+part proofs/merging
+
 import ./zones { Zoning }
 
 pub data Border { neighbor: Size, length: Int }
@@ -141,7 +143,7 @@ pub fn merge_undersized(edit zoning: Zoning, min_area: Int) -> List<Merge> {
 
     // A zone that has grown since was queued again, if it was still undersized.
     if zoning.area(next.zone) != next.area { continue }
-    proof zones.alone_is_whole_piece(zoning, next.zone)
+    proof alone_is_whole_piece(zoning, next.zone)
     merge = plan_merge(zoning, next.zone) else continue
     into = merge.chosen.neighbor
     prove is_smallest(zoning, next.zone)

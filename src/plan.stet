@@ -1,5 +1,7 @@
 // Takes a field from its cells' nutrients to its finished zones: it classes the cells, merges the
 // undersized zones and makes the user's moves. It refuses a piece that's too small, or a bad move.
+part proofs/plan
+
 import ./fertility { ClassCount }
 import ./grid { Grid }
 import ./merging { Merge }
@@ -61,7 +63,7 @@ pub fn delineate(grid: Grid, take mixes: List<Mix>, classes: ClassCount, min_are
   prove every zone, cells in zoning.cells_of {
     if grid.is_rectangle() { cells.is_empty() or cells.size >= min(min_area, grid.area) }
   } by {
-    zones.piece_is_whole_rectangle(zoning, zone)
+    piece_is_whole_rectangle(zoning, zone)
   }
 
   pieces = small_pieces(zoning, min_area)

@@ -1,78 +1,9 @@
-// The lemmas behind the claims in zones.stet.
+// The lemmas on how zones border and join each other, for the parts in zones/. What's public here
+// also serves the proofs of merging.stet and moving.stet.
 part of zones
 
-// A zone that has no neighbor is a whole piece of the field.
-pub proof fn alone_is_whole_piece(zoning: Zoning, zone: Size) {
-  require zone < zoning.cells_of.size
-  claim if every other: Size { zoning.border_length(zone, other) == 0 } {
-    stands_alone(zoning.grid, zoning.cells_of[zone])
-  }
-
-  if every other: Size { zoning.border_length(zone, other) == 0 } {
-    prove every a in zoning.cells_of[zone] {
-      every b: Size {
-        if zoning.grid.share_edge(a, b) { zoning.zone_of[b] == zone }
-      }
-    } by {
-      prove zoning.border_length(zone, zoning.zone_of[b]) == 0
-      prove zoning.zone_of[b] == zone or zoning.edges_to(a, zoning.zone_of[b]) == 0
-    }
-  }
-}
-
-// A rectangle has only one piece.
-pub proof fn piece_is_whole_rectangle(zoning: Zoning, zone: Size) {
-  require zone < zoning.cells_of.size
-  claim if zoning.grid.is_rectangle() and stands_alone(zoning.grid, zoning.cells_of[zone]) {
-    zoning.cells_of[zone].is_empty() or zoning.cells_of[zone].size == zoning.grid.area
-  }
-
-  if zoning.grid.is_rectangle() and stands_alone(zoning.grid, zoning.cells_of[zone]) {
-    prove every a in 0..zoning.grid.area {
-      (zoning.zone_of[a] == zone) == zoning.cells_of[zone].has(a)
-    } by {
-      prove zoning.cells_of[zone].count_of(a) == Int(zoning.zone_of[a] == zone)
-    }
-
-    prove every cell in 0..zoning.grid.area {
-      (zoning.zone_of[cell] == zone) == (zoning.zone_of[0] == zone)
-    } by {
-      reaches_first_cell(zoning, zone, cell)
-    }
-
-    if zoning.cells_of[zone].first() is some(own) {
-      prove zoning.cells_of[zone].count_of(own) > 0
-      prove every other, cells in zoning.cells_of { other == zone or cells.is_empty() } by {
-        if cells.first() is some(cell) { prove cells.count_of(cell) > 0 }
-      }
-
-      sum_without(zoning.cells_of, zone, cells => cells.size)
-      prove zoning.cells_of.without(zone).sum(cells => cells.size) == 0
-    }
-  }
-}
-
-// Walks from a cell to the field's first one, left along its row and then up.
-proof fn reaches_first_cell(zoning: Zoning, zone: Size, cell: Size) {
-  require cell < zoning.grid.area and zoning.grid.is_rectangle()
-  require every a: Size {
-    every b: Size {
-      if zoning.grid.share_edge(a, b) { (zoning.zone_of[a] == zone) == (zoning.zone_of[b] == zone) }
-    }
-  }
-
-  decreases cell
-  claim (zoning.zone_of[cell] == zone) == (zoning.zone_of[0] == zone)
-
-  if cell > 0 {
-    earlier = if cell % zoning.grid.width > 0 { cell - 1 } else { cell - zoning.grid.width }
-    prove zoning.grid.share_edge(cell, earlier)
-    reaches_first_cell(zoning, zone, earlier)
-  }
-}
-
 // The number of edges that a cell shares with a zone.
-spec fn Zoning.edges_to(self, cell: Size, zone: Size) -> Int {
+pub spec fn Zoning.edges_to(self, cell: Size, zone: Size) -> Int {
   if zone < @cells_of.size { @cells_of[zone].count(b => @grid.share_edge(cell, b)) } else { 0 }
 }
 

@@ -124,6 +124,15 @@ fn Options.input(self) -> Input {
 data BadSurvey { problem: Text }
 
 fn read_survey(path: Path) -> Input {
+  // The field is made from the file that was read, and nothing else.
+  claim if succeeds {
+    any io.read(_, _) returned file {
+      survey_file.read(file) returns survey
+        and Field.surveyed(survey.cells) is some(field)
+        and identical(field, result.field)
+    }
+  }
+
   file = io.read(path) catch e { fail BadSurvey { problem: "can't read the survey: {e}" } }
   survey = survey_file.read(file) catch e { fail BadSurvey { problem: "{e}" } }
   warnings = Warnings.of(survey)

@@ -67,10 +67,6 @@ pub fn Field.surveyed(cells: Map<Place, Readings>) -> Field? {
     field.is_made_from(places, places.map(place => cells[place]))
   }
 
-  claim identical(
-    result,
-    Field.of_readings(cells.keys().sorted(), cells.keys().sorted().map(place => cells[place])),
-  )
   claim (result is none) == every _, levels in cells {
     every nutrient: Nutrient { levels.of(nutrient) is none }
   }

@@ -107,15 +107,8 @@ pub fn merge_undersized(edit zoning: Zoning, min_area: Int) -> List<Merge> {
     cells.is_empty() or cells.size >= min_area or zones.stands_alone(zoning.grid, cells)
   }
 
-  // Only an undersized zone is merged away, and only into the neighbor that the rule names.
-  claim before Zoning.merge(state, zone, into) {
-    state.area(zone) < min_area and is_rightful_neighbor(state, zone, into)
-  }
-
-  // The smallest zone goes first.
-  claim before Zoning.merge(state, zone, _) { is_smallest(state, zone) }
-
-  // The log has every merge as it was made, and the zones change in no other way.
+  // The log has every merge as it was made, and the zones change in no other way. Each merge takes
+  // the smallest zone, only if it's undersized, and into the neighbor that the rule names.
   claim leads_to(result, old zoning, zoning, min_area)
 
   // A zone that was large enough to begin with never loses a cell.

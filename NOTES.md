@@ -57,7 +57,6 @@ None.
   lowest-numbered.
 - Area is all that makes a zone large enough. So it can have a strip that's one cell wide, and
   neighboring zones of one class stay apart if both reach the minimum.
-- A zone's class in the table is the commonest among its cells, or the poorest of those that tie.
 - The map's labels run from A to Z and then a to z. With more than 52 zones, they all get longer.
 
 ### Moves

@@ -213,6 +213,45 @@ test "a survey from a spreadsheet, with no nitrogen and one level of potassium" 
   expect_survey(file, "--classes 2 --min-area 3", CommandResult { stdout: expected })
 }
 
+test "a survey with blanks and no potassium is reported and exported" with scenarios {
+  report = """
+    Field: 4 x 2, 7 cells
+    Measured cells: nitrogen 2, phosphorus 3, potassium 0
+    Fertility classes: 2 (class 1 is the poorest)
+    Minimum zone area: 3 cells
+    Zones: 2 before merging, 2 after
+
+    Zone map
+    A A|B B
+    A . B B
+
+    Zones (area in cells, mean nutrients in mg/kg)
+    Map  Zone  Area  Class  Nitrogen  Phosphorus  Potassium
+    A       1     3      1     12.91       18.16          -
+    B       2     4      2     35.68       47.52          -
+
+    Merges
+    None.
+
+    """
+
+  export = """
+    column,row,zone,class,nitrogen,phosphorus,potassium
+    1,1,1,1,10.00,12.00,
+    2,1,1,1,16.00,23.86,
+    3,1,2,2,34.00,45.14,
+    4,1,2,2,40.00,52.00,
+    1,2,1,1,12.73,18.61,
+    3,2,2,2,31.43,44.94,
+    4,2,2,2,37.27,48.00,
+
+    """
+
+  file = survey_of("1,1,10,12, 2,1,,, 3,1,,, 4,1,40,52, 1,2,,, 3,2,,, 4,2,,48,")
+  (option, expected) = each(("", report), ("--csv", export))
+  expect_survey(file, "--classes 2 --min-area 3 {option}", CommandResult { stdout: expected })
+}
+
 test "a survey with blanks is exported, in whatever order it lists its cells" with scenarios {
   cells = """
     1,1,10,20,100 2,1,,, 3,1,16,, 4,1,,, 5,1,43,50,

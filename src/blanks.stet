@@ -236,6 +236,8 @@ fn nearest(samples: [Sample], place: Spot) -> List<Sample> {
     invariant is_ranked(shortest[0], 1, samples[..at], place)
     invariant is_ranked(shortest[1], 2, samples[..at], place)
     invariant is_ranked(shortest[2], 3, samples[..at], place)
+
+    // The fourth is the one that decides which samples are kept.
     invariant is_ranked(shortest[3], 4, samples[..at], place)
 
     distance = squared_distance(sample.place, place)

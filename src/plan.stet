@@ -101,7 +101,7 @@ pub fn Plan.with_moves(take self, moves: [Move]) -> Plan {
   claim before moving.make(_, _, min_area) { min_area == old @min_area }
 
   for at, move in moves {
-    invariant at > 0 or identical(self, old self)
+    // Each move so far has changed just the cell that it names.
     invariant moving.keeps_unnamed_cells(@zoning, old @zoning, moves[..at])
     invariant moving.keeps_zones(@zoning, old @zoning, @min_area)
     invariant moving.logs_each(@moves, old @moves, moves[..at])

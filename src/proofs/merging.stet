@@ -15,7 +15,6 @@ proof fn alone_is_whole_piece(zoning: Zoning, zone: Size) {
       }
     } by {
       prove zoning.border_length(zone, zoning.zone_of[b]) == 0
-      prove zoning.zone_of[b] == zone or zoning.edges_to(a, zoning.zone_of[b]) == 0
     }
   }
 }

@@ -1,9 +1,9 @@
-// The lemmas on how zones border and join each other, for the parts in zones/. What's public here
-// also serves the proofs of merging.stet and moving.stet.
+// The lemmas on how zones border and join each other, for the parts in zones/. The public ones
+// also serve the proofs of moving.stet.
 part of zones
 
 // The number of edges that a cell shares with a zone.
-pub spec fn Zoning.edges_to(self, cell: Size, zone: Size) -> Int {
+spec fn Zoning.edges_to(self, cell: Size, zone: Size) -> Int {
   if zone < @cells_of.size { @cells_of[zone].count(b => @grid.share_edge(cell, b)) } else { 0 }
 }
 

@@ -40,7 +40,6 @@ pub fn Zoning.merge(edit self, zone: Size, into: Size) {
   proof neighbors_join(self, zone, into)
   cells = replace(edit @cells_of[zone], [])
   for at, cell in cells {
-    invariant @zone_of.size == old @zone_of.size
     invariant every each in 0..@zone_of.size {
       @zone_of[each] == if cells[..at].has(each) { into } else { (old @zone_of)[each] }
     }

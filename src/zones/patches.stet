@@ -49,6 +49,8 @@ pub fn Zoning.of_classes(grid: Grid, class_of: [Size]) -> Zoning {
     invariant every zone in zone_of { zone == unassigned or zone < cells_of.size }
     invariant cells_of.sum(cells => cells.size) + zone_of.count_of(unassigned) == grid.area
     invariant every cells in cells_of { is_one_class(cells, class_of) }
+
+    // Each patch is filled in one go, so no later zone can take a part of it.
     invariant has_whole_patches(grid, class_of, zone_of)
     invariant every zone in 0..cells_of.size {
       cells_of[zone][0] < start and zone_of[cells_of[zone][0]] == zone
@@ -107,11 +109,11 @@ fn fill_patch(
       prove class_of[neighbor] != class_of[start] or (old zone_of)[neighbor] == unassigned by {
         prove cells.count_of(cell) > 0
         prove (old zone_of)[cell] == unassigned and class_of[cell] == class_of[start]
-        prove neighbors.has(neighbor)
         prove grid.share_edge(neighbor, cell)
       }
 
       if zone_of[neighbor] == unassigned and class_of[neighbor] == class_of[start] {
+        // The patch stays in one piece, since the new cell shares an edge with it.
         proof joined_is_connected(grid, cells, [neighbor], cell, neighbor)
         zone_of[neighbor] = zone
         cells.push(neighbor)
